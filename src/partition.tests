@@ -1,0 +1,33 @@
+import ./samples { form }
+
+test "an application is hidden, then in doubt, and then visible" {
+  var partition = Partition(:household)
+  ada = form(1, 1, 1, 1)
+  partition.advance(ada, :reserved)
+  expect partition.is_taken("H1") and partition.look_up("H1") == :found([])
+  partition.advance(ada, :cleared)
+  expect partition.look_up("H1") == :in_doubt and partition.unsettled.keys() == [ada]
+  partition.advance(ada, :filed)
+  expect partition.look_up("H1") == :found([ada]) and partition.unsettled.is_empty()
+  expect partition.look_up("C1") == :found([])
+}
+
+test "old news doesn't move a stage back" {
+  var partition = Partition(:case)
+  ada = form(1, 1, 1, 1)
+  partition.advance(ada, :filed)
+  partition.advance(ada, each(Stage.all))
+  expect partition.stage(ada) == :filed and partition.unsettled.is_empty()
+}
+
+test "a key is free once its last reservation is released" {
+  var partition = Partition(:household)
+  (ada, ben) = (form(1, 1, 1, 1), form(2, 2, 1, 2))
+  partition.advance(ada, :reserved)
+  partition.advance(ben, :reserved)
+  partition.release(ada)
+  expect partition.is_taken("H1")
+  expect partition.copies_where((_, _) => true).keys() == [ben]
+  partition.release(ben)
+  expect not partition.is_taken("H1") and partition.unsettled.is_empty()
+}
