@@ -1,0 +1,109 @@
+// The rules that each node follows. A node sees only its own state and the packets that reach it.
+import ./application { Application, Clash, Index, Verdict }
+import ./layout { Layout, NodeId }
+import ./message { Message, Packet, Step }
+import ./partition { Lookup, Partition, Stage }
+
+pub type Node {
+  pub readonly id: NodeId,
+  pub readonly layout: Layout,
+  pub readonly partition: Partition,
+}
+
+// What a node sends in response to an event. Only a case node gives verdicts to the office.
+pub data Reaction { packet: Packet? = none, verdict: Verdict? = none }
+
+pub fn Node.new(id: NodeId, layout: Layout) -> Node {
+  Node { id, layout, partition: Partition(id.index) }
+}
+
+pub fn Node.look_up(self, key: Str) -> Lookup { @partition.look_up(key) }
+
+// The office hands an application to its case node, as often as it takes to get a verdict.
+pub fn Node.submit(edit self, application: Application) -> Reaction { @reserve(application) }
+
+pub fn Node.receive(edit self, packet: Packet) -> Reaction {
+  match packet.message {
+    :chain(application, step) => @follow(application, step)
+  }
+}
+
+// The packets to send again when the node's timer fires, since any packet may have been lost.
+pub fn Node.reminders(self) -> List<Packet> {
+  @partition.unsettled.filter_map(application => @pass_on(application))
+}
+
+fn Node.follow(edit self, application: Application, step: Step) -> Reaction {
+  match step {
+    :reserve => @reserve(application)
+    :clear => @clear(application)
+    :reject(clash) => @reject(application, clash)
+    :publish => @publish(application)
+  }
+}
+
+fn Node.reserve(edit self, application: Application) -> Reaction {
+  if @partition.stage(application) is some(stage) {
+    return if stage is :reserved { Reaction {} } else { @approve(application) }
+  }
+
+  key = application.key(@id.index)
+  if @layout.unique.has(@id.index) and @partition.is_taken(key) {
+    // A reservation is no reason to reject anyone, since it may be released. So the application
+    // waits for a reminder. All chains take keys in one order, so waits can't form a cycle.
+    holder = @partition.filed_under(key).first() else return Reaction {}
+    return @reject(application, Clash { index: @id.index, holder })
+  }
+
+  @partition.advance(application, if @id.index is :appointment { :cleared } else { :reserved })
+  Reaction { packet: @pass_on(application) }
+}
+
+fn Node.clear(edit self, application: Application) -> Reaction {
+  if @partition.stage(application) is none { return Reaction {} }
+  @partition.advance(application, @stage_here(:cleared))
+  Reaction { ..@approve(application), packet: @pass_on(application) }
+}
+
+// Nothing is kept of a rejection. The holder stays for good, so a retry is rejected again.
+fn Node.reject(edit self, application: Application, clash: Clash) -> Reaction {
+  if @partition.stage(application) == :reserved { @partition.release(application) }
+  @send_back(application, :reject(clash), :rejected(application, clash))
+}
+
+fn Node.publish(edit self, application: Application) -> Reaction {
+  @partition.advance(application, :filed)
+  Reaction { packet: @pass_on(application) }
+}
+
+// An application is accepted at the moment that its case node learns that it has cleared.
+fn Node.stage_here(self, stage: Stage) -> Stage {
+  if stage is :cleared and @id.index is :case { :filed } else { stage }
+}
+
+fn Node.approve(self, application: Application) -> Reaction {
+  @send_back(application, :clear, :accepted(application))
+}
+
+// Sends a step up the chain, or from the top of it, gives the verdict.
+fn Node.send_back(self, application: Application, step: Step, verdict: Verdict) -> Reaction {
+  previous = @id.index.previous() else return Reaction { verdict }
+  Reaction { packet: @along_chain(previous, application, step) }
+}
+
+// The packet that takes an application on from its stage here.
+fn Node.pass_on(self, application: Application) -> Packet? {
+  match try @partition.stage(application) {
+    :reserved => @along_chain(try @id.index.next(), application, :reserve)
+    :cleared => @along_chain(try @id.index.previous(), application, :clear)
+    :filed => @along_chain(try @id.index.next(), application, :publish)
+  }
+}
+
+fn Node.along_chain(self, index: Index, application: Application, step: Step) -> Packet {
+  @packet_to(@layout.home(index, application), :chain(application, step))
+}
+
+fn Node.packet_to(self, to: NodeId, take message: Message) -> Packet {
+  Packet { from: @id, to, message }
+}
