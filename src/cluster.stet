@@ -1,0 +1,55 @@
+// All the nodes, and the packets between them. The caller decides what happens next, so it can
+// lose, repeat, delay and reorder packets as it likes.
+import ./application { Application, Index, Verdict }
+import ./layout { Layout, NodeId }
+import ./message { Packet }
+import ./node { Node }
+import ./partition { Lookup }
+
+pub type Cluster {
+  pub readonly layout: Layout,
+  pub readonly nodes: Map<NodeId, Node>,
+  pub readonly packets: List<Packet> = [],
+}
+
+pub fn Cluster.new(layout: Layout) -> Cluster {
+  Cluster { layout, nodes: Map.of(layout.nodes(), id => (id, Node(id, layout))) }
+}
+
+pub fn Cluster.submit(edit self, application: Application) -> Verdict? {
+  reaction = @nodes[@layout.home(:case, application)].submit(application)
+  if reaction.packet is some(packet) { @packets.push(packet) }
+  reaction.verdict
+}
+
+// The packet stays in the network, where it can be delivered again until it's discarded.
+pub fn Cluster.deliver(edit self, position: Size) -> Verdict? {
+  require position < @packets.size
+
+  arriving = @packets[position]
+  reaction = @nodes[arriving.to].receive(arriving)
+  if reaction.packet is some(packet) { @packets.push(packet) }
+  reaction.verdict
+}
+
+// The last packet takes this one's position.
+pub fn Cluster.discard(edit self, position: Size) {
+  require position < @packets.size
+
+  _ = @packets.swap_remove(position)
+}
+
+pub fn Cluster.fire_timer(edit self, id: NodeId) {
+  require @layout.has(id)
+
+  @packets.append(@nodes[id].reminders())
+}
+
+pub fn Cluster.look_up(self, index: Index, key: Str) -> Lookup {
+  @nodes[@layout.owner(index, key)].look_up(key)
+}
+
+// Whether nothing more will happen until the office does something.
+pub fn Cluster.is_quiet(self) -> Bool {
+  @packets.is_empty() and @nodes.all((_, node) => node.partition.unsettled.is_empty())
+}
