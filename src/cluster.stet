@@ -1,15 +1,17 @@
 // All the nodes, and the packets between them. The caller decides what happens next, so it can
-// lose, repeat, delay and reorder packets as it likes.
+// lose, repeat, delay and reorder packets as it likes, and crash any node at any moment.
 import ./application { Application, Index, Verdict }
 import ./layout { Layout, NodeId }
 import ./message { Packet }
 import ./node { Node }
 import ./partition { Lookup }
+import ./roster { Roster }
 
 pub type Cluster {
   pub readonly layout: Layout,
   pub readonly nodes: Map<NodeId, Node>,
   pub readonly packets: List<Packet> = [],
+  roster: Roster = Roster(),  // Whoever replaces crashed nodes keeps this, and never loses it.
 }
 
 pub fn Cluster.new(layout: Layout) -> Cluster {
@@ -45,11 +47,31 @@ pub fn Cluster.fire_timer(edit self, id: NodeId) {
   @packets.append(@nodes[id].reminders())
 }
 
+// The node loses everything, but the packets that it has sent may still arrive.
+pub fn Cluster.crash(edit self, id: NodeId) {
+  require @layout.has(id)
+
+  @roster.record(id, @roster.life(id) + 1)
+  @nodes[id] = Node.replacement(id, @layout, @roster)
+}
+
+// Whether some index would still be whole if this node crashed.
+pub fn Cluster.can_spare(self, id: NodeId) -> Bool {
+  Index.all.any(index => {
+    index != id.index and @layout.nodes_of(index).all(other => @nodes[other].is_serving())
+  })
+}
+
+pub fn Cluster.lost_nodes(self) -> List<NodeId> {
+  @nodes.filter_map((id, node) => if node.is_lost() { id } else { none })
+}
+
 pub fn Cluster.look_up(self, index: Index, key: Str) -> Lookup {
   @nodes[@layout.owner(index, key)].look_up(key)
 }
 
 // Whether nothing more will happen until the office does something.
 pub fn Cluster.is_quiet(self) -> Bool {
-  @packets.is_empty() and @nodes.all((_, node) => node.partition.unsettled.is_empty())
+  @packets.is_empty()
+    and @nodes.all((_, node) => node.is_serving() and node.partition.unsettled.is_empty())
 }

@@ -6,7 +6,7 @@ import ./samples { form }
 type Trial {
   cluster: Cluster,
   submitted: Set<Application> = Set(),
-  accepted: Set<Application> = Set(),  // By a verdict, or by showing up in any index.
+  accepted: Set<Application> = Set(),  // By a verdict, or by being filed or shown anywhere.
   rejected: Set<Application> = Set(),
 }
 
@@ -37,6 +37,10 @@ fn Trial.deliver(edit self, position: Size) {
 }
 
 fn Trial.check_rules(edit self) {
+  for _, node in @cluster.nodes {
+    @accepted.extend(node.partition.copies_where((_, stage) => stage is :filed).keys())
+  }
+
   for index in Index.all {
     for application in @submitted {
       key = application.key(index)
@@ -44,6 +48,14 @@ fn Trial.check_rules(edit self) {
       expect shown.all(each_shown => each_shown.key(index) == key)
       if @accepted.has(application) { expect shown.has(application) }
       @accepted.extend(shown)
+    }
+  }
+
+  for id, node in @cluster.nodes {
+    if not node.is_serving() { continue }
+    for application in @accepted {
+      is_held = node.partition.stage(application) is some(:cleared | :filed)
+      expect is_held == (@cluster.layout.home(id.index, application) == id)
     }
   }
 
@@ -55,17 +67,17 @@ fn Trial.check_rules(edit self) {
   }
 }
 
-// Lets the network behave, and checks that everything is then decided, released and filed.
-fn Trial.settle(edit self) {
+fn Trial.let_network_behave(edit self) {
   for _ in 0..10 + @submitted.size {
     for application in @undecided() { @submit(application) }
     for id in @cluster.layout.nodes() { @cluster.fire_timer(id) }
-    while not @cluster.packets.is_empty() {
-      @deliver(0)
-      @cluster.discard(0)
-    }
+    @deliver_from(0)
   }
+}
 
+// Checks that once the network behaves, everything is decided, released, rebuilt and filed.
+fn Trial.settle(edit self) {
+  @let_network_behave()
   expect @cluster.is_quiet() and @undecided().is_empty()
   for id, node in @cluster.nodes {
     held = node.partition.copies_where((_, _) => true)
@@ -94,18 +106,94 @@ fn Trial.misbehave(edit self, edit rng: random.Rng, forms: [Application]) {
   }
 }
 
-test "the rules hold on a hostile network" (seed: u64) {
-  var rng = random.stream(seed, each(0..4))
+type Crashes = no_crashes | sparing_an_index | reckless
+
+fn hostile_trial(edit rng: random.Rng, crashes: Crashes) -> Trial {
   unique_indexes = Index.all.filter(_ => rng.chance(0.7))
   layout = Layout { nodes_per_index: rng.between(1, 3), unique: unique_indexes }
+  ids = layout.nodes()
   forms = List.filled_by(6, receipt => form(receipt, rng.below(4), rng.below(3), rng.below(3)))
   var trial = Trial { cluster: Cluster(layout) }
-  for _ in 0..250 { trial.misbehave(edit rng, forms) }
+  for _ in 0..600 {
+    trial.misbehave(edit rng, forms)
+
+    // A rebuild is slow on this network, so crashes come less often while one is going on.
+    is_whole = trial.cluster.nodes.all((_, node) => node.is_serving())
+    if crashes is :no_crashes or not rng.chance(if is_whole { 0.05 } else { 0.01 }) { continue }
+    victim = ids[rng.below(ids.size)]
+    if crashes is :reckless or trial.cluster.can_spare(victim) { trial.cluster.crash(victim) }
+  }
+
+  trial
+}
+
+test "the rules hold on a hostile network" (seed: u64) {
+  var rng = random.stream(seed, each(0..3))
+  var trial = hostile_trial(edit rng, each(Crashes.no_crashes, Crashes.sparing_an_index))
   trial.settle()
 }
 
+test "too many crashes can stop a partition, but break no other rule" (seed: u64) {
+  var rng = random.stream(seed, each(0..3))
+  var trial = hostile_trial(edit rng, :reckless)
+  trial.let_network_behave()
+  if trial.cluster.lost_nodes().is_empty() { trial.settle() }
+}
+
+fn one_chain() -> Trial {
+  Trial { cluster: Cluster(Layout { nodes_per_index: 1, unique: Index.all }) }
+}
+
+fn Trial.crash(edit self, index: Index) { @cluster.crash(NodeId { index, number: 0 }) }
+
+// Delivers the packets from this position on, and all that they lead to. Earlier ones are delayed.
+fn Trial.deliver_from(edit self, position: Size) {
+  while position < @cluster.packets.size {
+    @deliver(position)
+    @cluster.discard(position)
+  }
+}
+
+// Each case stops an application after some hops, and crashes up to two nodes. They're rebuilt, and
+// a rival goes as far as it can, before the first application's packet arrives.
+test "a rival can't take advantage of crashes at any point in the chain" {
+  var trial = one_chain()
+  trial.submit(form(1, 1, 1, 1))
+  for _ in 0..each(0..=6) {
+    trial.deliver(0)
+    trial.cluster.discard(0)
+  }
+
+  trial.crash(each(Index.all))
+  trial.crash(each(Index.all))
+  delayed = trial.cluster.packets.size
+  for index in [Index.household, :case, :appointment] {
+    trial.cluster.fire_timer(NodeId { index, number: 0 })
+    trial.deliver_from(delayed)
+  }
+
+  expect trial.cluster.nodes.all((_, node) => node.is_serving())
+  trial.submit(each(form(2, 1, 2, 2), form(2, 2, 1, 2), form(2, 2, 2, 1)))
+  trial.deliver_from(delayed)
+  trial.settle()
+  expect trial.accepted.size == 1 and trial.rejected.size == 1
+}
+
+test "when every copy is gone, no node pretends that the keys are free" {
+  var trial = one_chain()
+  trial.submit(form(1, 1, 1, 1))
+  trial.settle()
+  for index in Index.all { trial.crash(index) }
+  rival = form(2, 1, 1, 1)
+  trial.submit(rival)
+  trial.let_network_behave()
+  expect trial.cluster.lost_nodes() == [NodeId { index: :household, number: 0 }]
+  expect trial.undecided() == [rival]
+  expect Index.all.all(index => trial.cluster.look_up(index, rival.key(index)) == :in_doubt)
+}
+
 test "a request that arrives after its rejection leaves no reservation behind" {
-  var trial = Trial { cluster: Cluster(Layout { nodes_per_index: 1, unique: Index.all }) }
+  var trial = one_chain()
   (ada, ben) = (form(1, 1, 1, 1), form(2, 2, 2, 1))
   trial.submit(ada)
   trial.settle()

@@ -1,13 +1,20 @@
 // The rules that each node follows. A node sees only its own state and the packets that reach it.
+part rebuild
+
 import ./application { Application, Clash, Index, Verdict }
 import ./layout { Layout, NodeId }
 import ./message { Message, Packet, Step }
-import ./partition { Lookup, Partition, Stage }
+import ./partition { Copies, Lookup, Partition, Stage }
+import ./roster { Roster }
 
 pub type Node {
   pub readonly id: NodeId,
   pub readonly layout: Layout,
   pub readonly partition: Partition,
+  pub readonly roster: Roster = Roster(),
+  pub readonly awaited: Set<NodeId> = Set(),  // The neighbors that it still needs to rebuild from.
+  // The indexes in which a neighbor had lost its copies too.
+  pub readonly gaps: Set<Index> = Set(),
 }
 
 // What a node sends in response to an event. Only a case node gives verdicts to the office.
@@ -17,23 +24,40 @@ pub fn Node.new(id: NodeId, layout: Layout) -> Node {
   Node { id, layout, partition: Partition(id.index) }
 }
 
-pub fn Node.look_up(self, key: Str) -> Lookup { @partition.look_up(key) }
+pub fn Node.life(self) -> Int { @roster.life(@id) }
+
+pub fn Node.look_up(self, key: Str) -> Lookup {
+  if @is_serving() { @partition.look_up(key) } else { :in_doubt }
+}
 
 // The office hands an application to its case node, as often as it takes to get a verdict.
-pub fn Node.submit(edit self, application: Application) -> Reaction { @reserve(application) }
+pub fn Node.submit(edit self, application: Application) -> Reaction {
+  @follow(application, :reserve)
+}
 
 pub fn Node.receive(edit self, packet: Packet) -> Reaction {
+  // A dead node's packet may rely on a reservation that its replacement was never told of.
+  if packet.sender_life < @roster.life(packet.from) { return Reaction {} }
+  @roster.record(packet.from, packet.sender_life)
+
   match packet.message {
     :chain(application, step) => @follow(application, step)
+    :ask => Reaction { packet: @answer(packet.from) }
+    :answer(life, copies) => {
+      if life == @life() { @restore(packet.from, copies) }
+      Reaction {}
+    }
   }
 }
 
 // The packets to send again when the node's timer fires, since any packet may have been lost.
 pub fn Node.reminders(self) -> List<Packet> {
+  if not @is_serving() { return @awaited.map(neighbor => @packet_to(neighbor, :ask)) }
   @partition.unsettled.filter_map(application => @pass_on(application))
 }
 
 fn Node.follow(edit self, application: Application, step: Step) -> Reaction {
+  if not @is_serving() { return Reaction {} }
   match step {
     :reserve => @reserve(application)
     :clear => @clear(application)
@@ -105,5 +129,5 @@ fn Node.along_chain(self, index: Index, application: Application, step: Step) ->
 }
 
 fn Node.packet_to(self, to: NodeId, take message: Message) -> Packet {
-  Packet { from: @id, to, message }
+  Packet { from: @id, sender_life: @life(), to, message }
 }

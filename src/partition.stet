@@ -11,7 +11,7 @@ pub type Copies = Map<Application, Stage>
 
 pub type Lookup =
   | found(List<Application>)
-  | in_doubt  // The key has a cleared application, so the caller has to ask again later.
+  | in_doubt  // The node can't be sure yet, so the caller has to ask again later.
 
 pub type Partition {
   pub readonly index: Index,
@@ -48,6 +48,7 @@ pub fn Partition.filed_under(self, key: Str) -> List<Application> {
   copies.filter((_, stage) => stage is :filed).keys()
 }
 
+// A cleared application can be neither shown nor left out, since it may be accepted already.
 pub fn Partition.look_up(self, key: Str) -> Lookup {
   if @by_key.get(key) is some(copies) and copies.any((_, stage) => stage is :cleared) {
     return :in_doubt
