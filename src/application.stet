@@ -47,6 +47,12 @@ pub data Clash { index: Index, holder: Application }
 
 pub type Verdict = accepted(Application) | rejected(Application, Clash)
 
+pub fn Verdict.application(self) -> read Application {
+  match self {
+    :accepted(application) | :rejected(application, _) => application
+  }
+}
+
 test "the chain is the same in both directions" {
   index = each(Index.all)
   expect index.next() == Index.all.get(Int(index) + 1)

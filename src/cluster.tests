@@ -80,7 +80,7 @@ fn Trial.settle(edit self) {
   @let_network_behave()
   expect @cluster.is_quiet() and @undecided().is_empty()
   for id, node in @cluster.nodes {
-    held = node.partition.copies_where((_, _) => true)
+    held = node.partition.copies()
     expect held.all((_, stage) => stage is :filed)
     expect Set.of(held.keys())
       == @accepted.filter(application => @cluster.layout.home(id.index, application) == id)

@@ -57,6 +57,8 @@ pub fn Partition.look_up(self, key: Str) -> Lookup {
   :found(@filed_under(key))
 }
 
+pub fn Partition.copies(self) -> Copies { @copies_where((_, _) => true) }
+
 pub fn Partition.copies_where(self, is_wanted: fn(Application, Stage) -> Bool) -> Copies {
   var wanted: Copies = Map()
   for _, copies in @by_key {

@@ -27,7 +27,7 @@ test "a key is free once its last reservation is released" {
   partition.advance(ben, :reserved)
   partition.release(ada)
   expect partition.is_taken("H1")
-  expect partition.copies_where((_, _) => true).keys() == [ben]
+  expect partition.copies().keys() == [ben]
   partition.release(ben)
   expect not partition.is_taken("H1") and partition.unsettled.is_empty()
 }

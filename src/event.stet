@@ -1,0 +1,65 @@
+// What a simulation reports, and the words for it.
+import ./application { Application, Index, Verdict }
+import ./layout { NodeId }
+import ./message { Message, Packet }
+import ./partition { Copies, Lookup }
+
+pub type Event =
+  | decided(Verdict)
+  | crashed(NodeId, records: Int)
+  | rebuilt(NodeId, Copies)
+  | looked_up(Index, key: Text, Lookup)
+  | shown(NodeId, is_serving: Bool, Copies)
+  | delivered(Packet)
+  | dropped(Packet)
+
+pub fn Event.describe(self) -> Text {
+  match self {
+    :decided(:accepted(application)) => "accepted {application}"
+    :decided(:rejected(application, clash)) => {
+      key = "{clash.index.key_name} {application.key(clash.index)}"
+      "rejected {application}: {key} belongs to #{clash.holder.receipt}"
+    }
+    :crashed(id, records) => "crashed  {id}, losing {count_records(records)}"
+    :rebuilt(id, copies) => {
+      unsettled = copies.count((_, stage) => stage is not :filed)
+      rest = if unsettled == 0 { "" } else { ", and {unsettled} in progress" }
+      "rebuilt  {id} with {count_records(copies.size - unsettled)}{rest}"
+    }
+    :looked_up(index, key, :found(applications)) =>
+      "lookup   {index.name} {key}: {listing(by_receipt(applications).map(found => "{found}"))}"
+    :looked_up(index, key, :in_doubt) => "lookup   {index.name} {key}: not known yet, ask again"
+    :shown(id, is_serving, copies) => {
+      entries = by_receipt(copies.keys()).map(held => "{held} {copies[held].name}")
+      "node     {id}{if is_serving { "" } else { " (rebuilding)" }}: {listing(entries)}"
+    }
+    :delivered(packet) => "  {describe_packet(packet)}"
+    :dropped(packet) => "  {describe_packet(packet)} (lost)"
+  }
+}
+
+fn describe_packet(packet: Packet) -> Text {
+  "{packet.from} -> {packet.to}: {describe_message(packet.message)}"
+}
+
+fn describe_message(message: Message) -> Text {
+  match message {
+    :chain(application, :reserve) => "reserve #{application.receipt}"
+    :chain(application, :clear) => "clear #{application.receipt}"
+    :chain(application, :reject(_)) => "reject #{application.receipt}"
+    :chain(application, :publish) => "publish #{application.receipt}"
+    :ask => "ask for copies"
+    :answer(_, some(copies)) => "answer with {count_records(copies.size)}"
+    :answer(_, none) => "answer that its own copies are gone"
+  }
+}
+
+fn count_records(count: Int) -> Text { count.with_noun("record", "records") }
+
+fn by_receipt(applications: [Application]) -> List<Application> {
+  applications.sorted_by(application => application.receipt)
+}
+
+fn listing(items: [Text]) -> Text {
+  if items.is_empty() { "nothing" } else { items.join(", ") }
+}
