@@ -1,0 +1,13 @@
+    9  accepted #1 (C1 H1 A1)
+   11  accepted #2 (C2 H1 A2)
+   27  crashed  household/0, losing 2 records
+   27  crashed  appointment/2, losing 1 record
+   27  lookup   household H1: not known yet, ask again
+   32  accepted #3 (C3 H2 A3)
+   64  rejected #4 (C4 H3 A3): appointment reference A3 belongs to #3
+   65  rebuilt  household/0 with 2 records
+   84  rebuilt  appointment/2 with 1 record
+   87  lookup   household H1: #1 (C1 H1 A1), #2 (C2 H1 A2)
+   87  lookup   appointment A3: #3 (C3 H2 A3)
+   87  lookup   case C3: #3 (C3 H2 A3)
+   87  lookup   case C4: nothing

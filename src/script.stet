@@ -1,0 +1,80 @@
+// The commands that drive a simulation, one to a line.
+import ./application { Application, Index }
+import ./layout { Layout, NodeId }
+import ./simulator { Simulator }
+
+pub type Command =
+  | apply(Application)
+  | crash(NodeId)
+  | find(Index, key: Text)
+  | wait(ticks: u64)
+  | settle
+  | show
+
+pub table Problem | message: LogLine {
+  unknown_command | "expected apply, crash, find, wait, settle or show"
+  bad_apply       | "expected apply CASE HOUSEHOLD APPOINTMENT"
+  bad_crash       | "expected crash INDEX/NUMBER"
+  bad_find        | "expected find INDEX KEY"
+  bad_wait        | "expected wait TICKS"
+  extra_words     | "expected nothing after the command"
+  unknown_index   | "the indexes are case, household and appointment"
+  unknown_node    | "an index's nodes are numbered from 0, and --nodes says how many there are"
+}
+
+pub data InvalidLine { number: Int, problem: Problem }
+
+pub fn parse(text: Str, layout: Layout) -> List<Command> {
+  var commands = List<Command>(), next_receipt = 1
+  for position, line in text.lines() {
+    if line.is_blank() or line.trim_start().starts_with("#") { continue }
+    command = parse_command(line.words().list(), layout, next_receipt) catch problem {
+      fail InvalidLine { number: position + 1, problem }
+    }
+
+    if command is :apply(_) { next_receipt += 1 }
+    commands.push(command)
+  }
+
+  commands
+}
+
+fn parse_command(words: [Str], layout: Layout, receipt: Int) -> Command {
+  match words {
+    ["apply", case, household, appointment] =>
+      :apply(Application { receipt, case, household, appointment })
+    ["apply", ..] => fail Problem.bad_apply
+    ["crash", node] => :crash(parse_node(node, layout))
+    ["crash", ..] => fail Problem.bad_crash
+    ["find", index, key] => :find(parse_index(index), key)
+    ["find", ..] => fail Problem.bad_find
+    ["wait", ticks] => :wait(ticks.to_u64() else fail Problem.bad_wait)
+    ["wait", ..] => fail Problem.bad_wait
+    ["settle"] => :settle
+    ["show"] => :show
+    ["settle", ..] | ["show", ..] => fail Problem.extra_words
+    else => fail Problem.unknown_command
+  }
+}
+
+fn parse_index(word: Str) -> Index { Index.from_name(word) else fail Problem.unknown_index }
+
+fn parse_node(word: Str, layout: Layout) -> NodeId {
+  (index, some(digits)) = word.cut('/') else fail Problem.bad_crash
+  id = NodeId { index: parse_index(index), number: digits.to_int() else fail Problem.bad_crash }
+  if not layout.has(id) { fail Problem.unknown_node }
+  id
+}
+
+pub fn play(commands: [Command], edit simulator: Simulator) {
+  for command in commands {
+    match command {
+      :apply(application) => simulator.apply(application)
+      :crash(id) => simulator.crash(id)
+      :find(index, key) => simulator.find(index, key)
+      :wait(ticks) => simulator.wait(ticks)
+      :settle => simulator.settle()
+      :show => simulator.show()
+    }
+  }
+}
