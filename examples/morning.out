@@ -11,3 +11,5 @@
    87  lookup   appointment A3: #3 (C3 H2 A3)
    87  lookup   case C3: #3 (C3 H2 A3)
    87  lookup   case C4: nothing
+3 accepted and 1 rejected.
+Every partition holds exactly the accepted records that belong there.

@@ -2,6 +2,7 @@
 import cli
 import io
 import ./application { Index }
+import ./audit
 import ./event { Event }
 import ./layout { Layout, NodeCount }
 import ./script
@@ -55,6 +56,13 @@ fn run(options: Options) {
 
     simulator.settle()
   }
+
+  tally = audit.audit(simulator.cluster, simulator.verdicts) catch violation {
+    panic("the audit found {violation}")
+  }
+
+  Console.print("{tally.accepted} accepted and {tally.rejected} rejected.")
+  Console.print("Every partition holds exactly the accepted records that belong there.")
 }
 
 fn read_script(path: Path?) -> Text {

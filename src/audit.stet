@@ -1,0 +1,57 @@
+// Compares what the nodes hold at the end of a run with the verdicts that the office heard.
+import ./application { Application, Index, Verdict }
+import ./cluster { Cluster }
+import ./layout { Layout, NodeId }
+import ./partition { Copies }
+
+pub data Tally { accepted: Int, rejected: Int }
+
+// Any of these would be a bug in the program.
+pub type Violation =
+  | shared_key(Index, key: Text)
+  | groundless_rejection(Application)
+  | wrong_contents(NodeId)
+
+pub fn audit(cluster: Cluster, verdicts: [Verdict]) -> Tally {
+  accepted =
+    Set.of(verdicts.filter_map(verdict => if verdict is :accepted(one) { one } else { none }))
+  check_keys(cluster.layout, accepted)
+  check_rejections(cluster.layout, accepted, verdicts)
+  check_partitions(cluster, accepted)
+  Tally { accepted: accepted.size, rejected: verdicts.size - accepted.size }
+}
+
+fn check_keys(layout: Layout, accepted: Set<Application>) {
+  for index in layout.unique {
+    var keys = Set<Text>()
+    for application in accepted {
+      key = application.key(index)
+      if not keys.add(key) { fail Violation.shared_key(index, key) }
+    }
+  }
+}
+
+fn check_rejections(layout: Layout, accepted: Set<Application>, verdicts: [Verdict]) {
+  for verdict in verdicts {
+    :rejected(application, clash) = verdict else continue
+    is_real = layout.unique.has(clash.index)
+      and accepted.has(clash.holder)
+      and clash.holder != application
+      and clash.holder.key(clash.index) == application.key(clash.index)
+    if not is_real { fail Violation.groundless_rejection(application) }
+  }
+}
+
+// This also finds a reservation that was never released.
+fn check_partitions(cluster: Cluster, accepted: Set<Application>) {
+  var expected: Map<NodeId, Copies> = Map.of(cluster.layout.nodes(), id => (id, Map()))
+  for application in accepted {
+    for index in Index.all {
+      expected[cluster.layout.home(index, application)][application] = :filed
+    }
+  }
+
+  for id, copies in expected {
+    if cluster.nodes[id].partition.copies() != copies { fail Violation.wrong_contents(id) }
+  }
+}

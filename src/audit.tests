@@ -1,0 +1,45 @@
+import ./application { Clash }
+import ./samples { form }
+
+const ada = form(1, 1, 1, 1)
+const rival = form(2, 1, 2, 2)
+const relative = form(3, 3, 1, 3)
+const case_node = NodeId { index: :case, number: 0 }
+
+fn cluster_with_ada() -> Cluster {
+  var cluster = Cluster(Layout { nodes_per_index: 1, unique: [:case] })
+  _ = cluster.submit(ada)
+  for position in 0..6 { _ = cluster.deliver(position) }
+  cluster
+}
+
+test "a sound run is counted" {
+  verdicts: List<Verdict> = [:accepted(ada), :rejected(rival, Clash { index: :case, holder: ada })]
+  expect audit(cluster_with_ada(), verdicts) == Tally { accepted: 1, rejected: 1 }
+}
+
+test "a shared key is found" {
+  expect audit(cluster_with_ada(), [:accepted(ada), :accepted(rival)]) fails :shared_key(
+    :case,
+    "C1",
+  )
+}
+
+test "a groundless rejection is found" {
+  verdict = each(
+    Verdict.rejected(relative, Clash { index: :household, holder: ada }),
+    Verdict.rejected(relative, Clash { index: :case, holder: ada }),
+    Verdict.rejected(ada, Clash { index: :case, holder: ada }),
+    Verdict.rejected(ada, Clash { index: :case, holder: rival }),
+  )
+
+  expect audit(cluster_with_ada(), [:accepted(ada), verdict]) fails :groundless_rejection(_)
+}
+
+test "a missing record, an extra one and a leftover reservation are found" {
+  var cluster = cluster_with_ada()
+  expect audit(cluster, [:accepted(ada), :accepted(relative)]) fails :wrong_contents(case_node)
+  expect audit(cluster, []) fails :wrong_contents(case_node)
+  _ = cluster.submit(relative)
+  expect audit(cluster, [:accepted(ada)]) fails :wrong_contents(case_node)
+}
