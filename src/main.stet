@@ -7,6 +7,7 @@ import ./event { Event }
 import ./layout { Layout, NodeCount }
 import ./script
 import ./simulator { Faults, LossPercent, Observer, PartitionLost, RepeatPercent, Simulator }
+import ./workload { Workload }
 
 // Simulates a benefits office whose three indexes are also its three replicas.
 data Options {
@@ -21,6 +22,7 @@ data Options {
 
 type Command =
   | run(script: cli.File?)  // play a script from a file, or from standard input
+  | random(Workload)        // make up applications and crashes
 
 Options is cli.Cli {
   unique_indexes as "--unique",
@@ -52,6 +54,7 @@ fn run(options: Options) {
   with Observer = Printer {} {
     match options.command {
       :run(file) => script.play(script.parse(read_script(file?.path()), layout), edit simulator)
+      :random(workload) => workload.play(options.seed, edit simulator)
     }
 
     simulator.settle()

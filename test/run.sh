@@ -11,3 +11,10 @@ apply C1 H2 A2
 SCRIPT
 grep -qF 'rebuilt  case/0 with 1 record' out
 grep -qF 'rejected #2 (C1 H2 A2): case number C1 belongs to #1' out
+
+"$PROGRAM" random --applications 100000 --crashes 50 --nodes 8 > out
+test "$(grep -cE '  (accepted|rejected) #' out)" = 100000
+test "$(grep -c '  crashed ' out)" = 50
+
+# No case number or appointment reference is in two of the acceptances that were printed.
+test -z "$(awk '$2 == "accepted" { print $4; print $6 }' out | sort | uniq -d)"
