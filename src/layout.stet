@@ -16,14 +16,20 @@ pub data Layout { nodes_per_index: NodeCount, unique: List<Index> }
 pub fn Layout.has(self, id: NodeId) -> Bool { 0 <= id.number < @nodes_per_index }
 
 pub fn Layout.nodes_of(self, index: Index) -> List<NodeId> {
+  claim every id: NodeId { result.has(id) == (id.index == index and @has(id)) }
+
   List.filled_by(@nodes_per_index, number => NodeId { index, number })
 }
 
 pub fn Layout.nodes(self) -> List<NodeId> {
+  claim every id: NodeId { result.has(id) == @has(id) }
+
   @nodes_of(:case) + @nodes_of(:household) + @nodes_of(:appointment)
 }
 
 pub fn Layout.owner(self, index: Index, key: Str) -> NodeId {
+  claim result.index == index and @has(result)
+
   NodeId { index, number: Int(fnv.hash_32(key)) % @nodes_per_index }
 }
 

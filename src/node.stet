@@ -1,10 +1,10 @@
 // The rules that each node follows. A node sees only its own state and the packets that reach it.
-part rebuild
+part node_spec, rebuild
 
 import ./application { Application, Clash, Index, Verdict }
 import ./layout { Layout, NodeId }
 import ./message { Message, Packet, Step }
-import ./partition { Copies, Lookup, Partition, Stage }
+import ./partition { Copies, Lookup, Partition, Stage, further }
 import ./roster { Roster }
 
 pub type Node {
@@ -16,11 +16,20 @@ pub type Node {
   // The indexes in which a neighbor had lost its copies too.
   pub readonly gaps: Set<Index> = Set(),
 }
+  claim @partition.index == @id.index
+  claim every application: Application {
+    if @id.index is :case { @partition.stage(application) != :cleared }
+  }
 
 // What a node sends in response to an event. Only a case node gives verdicts to the office.
 pub data Reaction { packet: Packet? = none, verdict: Verdict? = none }
 
 pub fn Node.new(id: NodeId, layout: Layout) -> Node {
+  claim result.id == id and result.layout == layout
+  claim result.awaited.is_empty() and result.gaps.is_empty()
+  claim every other: NodeId { result.roster.life(other) == 0 }
+  claim every application: Application { result.stage(application) is none }
+
   Node { id, layout, partition: Partition(id.index) }
 }
 
@@ -32,10 +41,23 @@ pub fn Node.look_up(self, key: Str) -> Lookup {
 
 // The office hands an application to its case node, as often as it takes to get a verdict.
 pub fn Node.submit(edit self, application: Application) -> Reaction {
+  claim has_same_place(old self, self) and identical(@roster, old @roster)
+  claim has_taken_step(old self, self, application, :reserve, result)
+
   @follow(application, :reserve)
 }
 
 pub fn Node.receive(edit self, packet: Packet) -> Reaction {
+  claim has_same_place(old self, self) and has_noted_sender(old self, self, packet)
+  claim has_received(old self, self, packet, result)
+
+  // A serving node that hears of a rejection from a live neighbor releases its reservation.
+  claim if packet.message is :chain(application, :reject(_))
+      and @is_serving()
+      and packet.sender_life == @roster.life(packet.from) {
+    @stage(application) != :reserved
+  }
+
   // A dead node's packet may rely on a reservation that its replacement was never told of.
   if packet.sender_life < @roster.life(packet.from) { return Reaction {} }
   @roster.record(packet.from, packet.sender_life)
@@ -52,11 +74,16 @@ pub fn Node.receive(edit self, packet: Packet) -> Reaction {
 
 // The packets to send again when the node's timer fires, since any packet may have been lost.
 pub fn Node.reminders(self) -> List<Packet> {
+  claim every packet in result { @may_remind(packet) }
+
   if not @is_serving() { return @awaited.map(neighbor => @packet_to(neighbor, :ask)) }
   @partition.unsettled.filter_map(application => @pass_on(application))
 }
 
 fn Node.follow(edit self, application: Application, step: Step) -> Reaction {
+  claim has_same_place(old self, self) and identical(@roster, old @roster)
+  claim has_taken_step(old self, self, application, step, result)
+
   if not @is_serving() { return Reaction {} }
   match step {
     :reserve => @reserve(application)

@@ -18,21 +18,45 @@ pub type Partition {
   by_key: Map<Text, Copies> = Map(),
   pub readonly unsettled: Set<Application> = Set(),  // These are reserved or cleared.
 }
+  claim every key, copies in @by_key {
+    every application, _ in copies { application.key(@index) == key }
+  }
 
-pub fn Partition.new(index: Index) -> Partition { Partition { index } }
+pub fn Partition.new(index: Index) -> Partition {
+  claim result.index == index
+  claim every application: Application { result.stage(application) is none }
+
+  Partition { index }
+}
 
 pub fn Partition.stage(self, application: Application) -> Stage? {
   (try @by_key.get(application.key(@index))).get(application)
 }
 
+pub spec fn further(current: Stage?, news: Stage) -> Stage {
+  if current is some(stage) and (stage is :filed or news is :reserved) { stage } else { news }
+}
+
 // A stage never goes back, since news can arrive in any order.
 pub fn Partition.advance(edit self, application: Application, stage: Stage) {
+  claim @index == old @index
+  claim @stage(application) == further((old self).stage(application), stage)
+  claim every other: Application {
+    other == application or @stage(other) == (old self).stage(other)
+  }
+
   if @stage(application) is some(current) and Int(current) >= Int(stage) { return }
   @by_key.get_or_insert(application.key(@index), Map())[application] = stage
   if stage is :filed { @unsettled.swap_remove(application) } else { @unsettled.add(application) }
 }
 
 pub fn Partition.release(edit self, application: Application) {
+  claim @index == old @index
+  claim @stage(application) is none
+  claim every other: Application {
+    other == application or @stage(other) == (old self).stage(other)
+  }
+
   key = application.key(@index)
   edit copies = @by_key.get(key) else return
   copies.swap_remove(application)
@@ -41,15 +65,42 @@ pub fn Partition.release(edit self, application: Application) {
 }
 
 // Whether any application has this key, at any stage.
-pub fn Partition.is_taken(self, key: Str) -> Bool { @by_key.has(key) }
+pub fn Partition.is_taken(self, key: Str) -> Bool {
+  claim every application: Application {
+    if application.key(@index) == key and @stage(application) is not none { result }
+  }
+
+  @by_key.has(key)
+}
 
 pub fn Partition.filed_under(self, key: Str) -> List<Application> {
+  claim every application: Application {
+    result.has(application) == (application.key(@index) == key and @stage(application) == :filed)
+  }
+
   copies = @by_key.get(key) else return []
   copies.filter((_, stage) => stage is :filed).keys()
 }
 
 // A cleared application can be neither shown nor left out, since it may be accepted already.
 pub fn Partition.look_up(self, key: Str) -> Lookup {
+  claim if result is :in_doubt {
+    any application: Application {
+      application.key(@index) == key and @stage(application) == :cleared
+    }
+  }
+
+  claim if result is :found(shown) {
+    every application: Application {
+      if application.key(@index) == key {
+        @stage(application) != :cleared
+          and shown.has(application) == (@stage(application) == :filed)
+      } else {
+        not shown.has(application)
+      }
+    }
+  }
+
   if @by_key.get(key) is some(copies) and copies.any((_, stage) => stage is :cleared) {
     return :in_doubt
   }
@@ -60,9 +111,41 @@ pub fn Partition.look_up(self, key: Str) -> Lookup {
 pub fn Partition.copies(self) -> Copies { @copies_where((_, _) => true) }
 
 pub fn Partition.copies_where(self, is_wanted: fn(Application, Stage) -> Bool) -> Copies {
+  claim every application: Application {
+    result.get(application)
+      == if @stage(application) is some(stage) and is_wanted(application, stage) {
+        stage
+      } else {
+        none
+      }
+  }
+
   var wanted: Copies = Map()
   for _, copies in @by_key {
+    invariant every other: Application {
+      wanted.get(other)
+        == if not _rest.has(other.key(@index))
+            and @stage(other) is some(held)
+            and is_wanted(other, held) {
+              held
+            } else {
+              none
+            }
+    }
+
+    spec earlier = wanted
     for application, stage in copies {
+      invariant every other: Application {
+        wanted.get(other)
+          == if not _rest.has(other)
+              and copies.get(other) is some(held)
+              and is_wanted(other, held) {
+                held
+              } else {
+                earlier.get(other)
+              }
+      }
+
       if is_wanted(application, stage) { wanted[application] = stage }
     }
   }

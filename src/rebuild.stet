@@ -7,6 +7,13 @@ part of node
 
 // An empty node in place of one that crashed. The roster is up to date, and has its new life.
 pub fn Node.replacement(id: NodeId, layout: Layout, roster: Roster) -> Node {
+  claim result.id == id and result.layout == layout and identical(result.roster, roster)
+  claim every other: NodeId {
+    result.awaited.has(other) == (layout.has(other) and are_neighbors(id, other))
+  }
+
+  claim every application: Application { result.stage(application) is none }
+
   neighbors = if id.index is :household {
     layout.nodes_of(:case) + layout.nodes_of(:appointment)
   } else {
@@ -22,6 +29,8 @@ pub fn Node.is_serving(self) -> Bool { @awaited.is_empty() and not @is_lost() }
 pub fn Node.is_lost(self) -> Bool { @gaps.has(:case) and @gaps.has(:appointment) }
 
 fn Node.answer(self, asker: NodeId) -> Packet? {
+  claim if result is some(packet) { packet.to == asker and @may_answer(packet) }
+
   // Only the household index sees both ends, and it hasn't the whole story until it has heard both.
   if @id.index is :household and not @is_serving() { return none }
   if @awaited.has(asker) { return @packet_to(asker, :answer(@roster.life(asker), none)) }
@@ -30,6 +39,8 @@ fn Node.answer(self, asker: NodeId) -> Packet? {
 
 // Reservations go back up the chain too, since the asker granted them and they may yet clear.
 fn Node.copies_for(self, asker: NodeId) -> Copies {
+  claim every application: Application { result.get(application) == @copy_owed(asker, application) }
+
   is_upstream = @id.index.previous() == asker.index
   @partition.copies_where((application, stage) => {
     @layout.home(asker.index, application) == asker and (is_upstream or stage is not :reserved)
@@ -37,6 +48,13 @@ fn Node.copies_for(self, asker: NodeId) -> Copies {
 }
 
 fn Node.restore(edit self, from: NodeId, answer: Copies?) {
+  claim has_same_place(old self, self) and identical(@roster, old @roster)
+  claim if (old @awaited).has(from) {
+    has_restored(old self, self, from, answer)
+  } else {
+    has_ignored(old self, self)
+  }
+
   if not @awaited.swap_remove(from) { return }
   copies = answer else {
     @gaps.add(from.index)
