@@ -6,20 +6,31 @@ import ./message { Packet }
 import ./node { Node }
 import ./partition { Lookup }
 import ./roster { Roster }
+import ./safety
 
 pub type Cluster {
   pub readonly layout: Layout,
   pub readonly nodes: Map<NodeId, Node>,
   pub readonly packets: List<Packet> = [],
   roster: Roster = Roster(),  // Whoever replaces crashed nodes keeps this, and never loses it.
+  crashed: ProofOnly<List<Node>> = proof_only([]),
+}
+  claim @state().has_every_node() and safety.is_safe(@state(), @packets)
+
+spec fn Cluster.state(self) -> safety.State {
+  safety.State { layout: @layout, nodes: @nodes, roster: @roster, crashed: @crashed }
 }
 
 pub fn Cluster.new(layout: Layout) -> Cluster {
-  Cluster { layout, nodes: Map.of(layout.nodes(), id => (id, Node(id, layout))) }
+  cluster = Cluster { layout, nodes: Map.of(layout.nodes(), id => (id, Node(id, layout))) }
+  proof safety.starting_is_safe(cluster.state())
+  cluster
 }
 
 pub fn Cluster.submit(edit self, application: Application) -> Verdict? {
+  spec was = @state()
   reaction = @nodes[@layout.home(:case, application)].submit(application)
+  proof safety.submitting_is_safe(was, @state(), @packets, application, reaction)
   if reaction.packet is some(packet) { @packets.push(packet) }
   reaction.verdict
 }
@@ -29,7 +40,9 @@ pub fn Cluster.deliver(edit self, position: Size) -> Verdict? {
   require position < @packets.size
 
   arriving = @packets[position]
+  spec was = @state()
   reaction = @nodes[arriving.to].receive(arriving)
+  proof safety.delivering_is_safe(was, @state(), @packets, position, reaction)
   if reaction.packet is some(packet) { @packets.push(packet) }
   reaction.verdict
 }
@@ -39,20 +52,26 @@ pub fn Cluster.discard(edit self, position: Size) {
   require position < @packets.size
 
   _ = @packets.swap_remove(position)
+  proof safety.discarding_is_safe(@state(), old @packets, position, @packets)
 }
 
 pub fn Cluster.fire_timer(edit self, id: NodeId) {
   require @layout.has(id)
 
-  @packets.append(@nodes[id].reminders())
+  reminders = @nodes[id].reminders()
+  proof safety.reminding_is_safe(@state(), @packets, id, reminders)
+  @packets.append(reminders)
 }
 
 // The node loses everything, but the packets that it has sent may still arrive.
 pub fn Cluster.crash(edit self, id: NodeId) {
   require @layout.has(id)
 
+  spec was = @state()
+  @crashed = proof_only(@crashed + [@nodes[id]])
   @roster.record(id, @roster.life(id) + 1)
   @nodes[id] = Node.replacement(id, @layout, @roster)
+  proof safety.replacing_is_safe(was, @state(), @packets, id)
 }
 
 // Whether some index would still be whole if this node crashed.

@@ -35,6 +35,8 @@ pub fn Layout.owner(self, index: Index, key: Str) -> NodeId {
 
 // The node that keeps this index's copy of an application.
 pub fn Layout.home(self, index: Index, application: Application) -> NodeId {
+  claim result.index == index and @has(result)
+
   @owner(index, application.key(index))
 }
 

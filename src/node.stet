@@ -25,10 +25,7 @@ pub type Node {
 pub data Reaction { packet: Packet? = none, verdict: Verdict? = none }
 
 pub fn Node.new(id: NodeId, layout: Layout) -> Node {
-  claim result.id == id and result.layout == layout
-  claim result.awaited.is_empty() and result.gaps.is_empty()
-  claim every other: NodeId { result.roster.life(other) == 0 }
-  claim every application: Application { result.stage(application) is none }
+  claim result.id == id and result.layout == layout and result.is_fresh()
 
   Node { id, layout, partition: Partition(id.index) }
 }

@@ -15,6 +15,20 @@ pub spec fn are_rivals(layout: Layout, index: Index, one: Application, other: Ap
 
 pub spec fn Node.stage(self, application: Application) -> Stage? { @partition.stage(application) }
 
+pub spec fn Node.is_fresh(self) -> Bool {
+  @is_serving()
+    and (every other: NodeId { @roster.life(other) == 0 })
+    and every application: Application { @stage(application) is none }
+}
+
+pub spec fn Node.is_replacement(self, roster: Roster) -> Bool {
+  identical(@roster, roster)
+    and (every other: NodeId {
+      @awaited.has(other) == (@layout.has(other) and are_neighbors(@id, other))
+    })
+    and every application: Application { @stage(application) is none }
+}
+
 // The stage that a node of this index has once it has heard some news.
 pub spec fn merged(index: Index, current: Stage?, news: Stage?) -> Stage? {
   stage = news else return current
@@ -150,7 +164,8 @@ pub spec fn Node.may_answer(self, packet: Packet) -> Bool {
 
 pub spec fn Node.may_remind(self, packet: Packet) -> Bool {
   match packet.message {
-    :chain(application, _) => @is_serving() and @may_say(packet, application, none)
+    :chain(application, step) =>
+      step is not :reject(_) and @is_serving() and @may_say(packet, application, none)
     :ask => @has_signed(packet) and @awaited.has(packet.to)
     :answer(_, _) => false
   }

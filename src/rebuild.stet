@@ -7,12 +7,7 @@ part of node
 
 // An empty node in place of one that crashed. The roster is up to date, and has its new life.
 pub fn Node.replacement(id: NodeId, layout: Layout, roster: Roster) -> Node {
-  claim result.id == id and result.layout == layout and identical(result.roster, roster)
-  claim every other: NodeId {
-    result.awaited.has(other) == (layout.has(other) and are_neighbors(id, other))
-  }
-
-  claim every application: Application { result.stage(application) is none }
+  claim result.id == id and result.layout == layout and result.is_replacement(roster)
 
   neighbors = if id.index is :household {
     layout.nodes_of(:case) + layout.nodes_of(:appointment)

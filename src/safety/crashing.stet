@@ -1,0 +1,56 @@
+// A crash keeps the invariant.
+part of safety
+
+spec fn is_crash(was: State, now: State, victim: NodeId) -> Bool {
+  now.layout == was.layout
+    and was.layout.has(victim)
+    and (every application: Application {
+      now.is_accepted(application) == was.is_accepted(application)
+    })
+    and (every id: NodeId {
+      now.life(id) == was.life(id) + if id == victim { 1 } else { 0 }
+    })
+    and (every id: NodeId { now.is_serving(id) == (id != victim and was.is_serving(id)) })
+    and (every id: NodeId, application: Application {
+      now.stage(id, application) == if id == victim { none } else { was.stage(id, application) }
+    })
+    and (every id: NodeId, other: NodeId {
+      now.known_life(id, other)
+        == if id == victim { now.life(other) } else { was.known_life(id, other) }
+    })
+    and (every id: NodeId, other: NodeId {
+      now.awaits(id, other)
+        == if id == victim { was.are_linked(id, other) } else { was.awaits(id, other) }
+    })
+    and (every id: NodeId, index: Index {
+      id == victim or now.has_gap(id, index) == was.has_gap(id, index)
+    })
+}
+
+proof fn crash_is_safe(was: State, now: State, packets: [Packet], victim: NodeId) {
+  require is_safe(was, packets), is_crash(was, now, victim)
+  claim is_safe(now, packets)
+
+  unfold is_safe(was, packets)
+  prove is_fenced(now)
+  prove every packet in packets {
+    if is_live(now, packet) { is_live(was, packet) }
+  }
+
+  prove every packet in packets { is_honest(now, packet) }
+  prove every application: Application, index: Index {
+    if has_passed(now, packets, application, index) { has_passed(was, packets, application, index) }
+  }
+
+  prove every application: Application, index: Index {
+    if needs_key(now, packets, application, index) { needs_key(was, packets, application, index) }
+  }
+
+  prove every packet in packets {
+    every application: Application { is_complete(now, packets, packet, application) }
+  }
+
+  prove every application: Application { is_placed(now, application) }
+  prove every application: Application { is_remembered(now, packets, application) }
+  prove has_no_rivals(now, packets)
+}

@@ -1,0 +1,156 @@
+// Sending packets keeps the invariant, and so does losing or reordering them.
+part of safety
+
+// The packet is true, and vouches for nothing new.
+spec fn is_harmless(state: State, packets: [Packet], packet: Packet) -> Bool {
+  opaque
+  is_honest(state, packet)
+    and (every application: Application { is_complete(state, packets, packet, application) })
+    and every application: Application, index: Index {
+      if is_live(state, packet) and vouches_for(packet, application, index) {
+        has_passed(state, packets, application, index)
+      }
+    }
+}
+
+proof fn harmless_packets_are_safe(state: State, packets: [Packet], later: [Packet]) {
+  require is_safe(state, packets), every packet in later { is_harmless(state, packets, packet) }
+  claim is_safe(state, later)
+
+  unfold is_safe(state, packets)
+  prove every packet in later { is_honest(state, packet) } by {
+    unfold is_harmless(state, packets, packet)
+  }
+
+  prove every packet in later {
+    every application: Application, index: Index {
+      if is_live(state, packet) and vouches_for(packet, application, index) {
+        has_passed(state, packets, application, index)
+      }
+    }
+  } by {
+    unfold is_harmless(state, packets, packet)
+  }
+
+  prove every application: Application, index: Index {
+    if has_passed(state, later, application, index) {
+      has_passed(state, packets, application, index)
+    }
+  }
+
+  prove every packet in later {
+    every application: Application { is_complete(state, later, packet, application) }
+  } by {
+    unfold is_harmless(state, packets, packet)
+  }
+
+  prove every application: Application { is_remembered(state, later, application) }
+  prove has_no_rivals(state, later)
+}
+
+proof fn packets_in_flight_are_harmless(state: State, packets: [Packet]) {
+  require is_safe(state, packets)
+  claim every packet in packets { is_harmless(state, packets, packet) }
+
+  unfold is_safe(state, packets)
+}
+
+proof fn sending_is_safe(state: State, packets: [Packet], sent: [Packet]) {
+  require is_safe(state, packets), every packet in sent { is_harmless(state, packets, packet) }
+  claim is_safe(state, packets + sent)
+
+  packets_in_flight_are_harmless(state, packets)
+  harmless_packets_are_safe(state, packets, packets + sent)
+}
+
+// If the node has heard a rejection, it's a true one from further down the chain.
+spec fn is_believable(state: State, here: Index, subject: Application, heard: Step?) -> Bool {
+  if heard is some(:reject(clash)) {
+    Int(clash.index) > Int(here) and state.is_clash(subject, clash)
+  }
+}
+
+proof fn a_step_is_harmless(
+  state: State,
+  packets: [Packet],
+  id: NodeId,
+  packet: Packet,
+  subject: Application,
+  heard: Step?,
+) {
+  require is_safe(state, packets), state.has_every_node(), state.nodes.has(id)
+  require state.nodes[id].is_serving(), state.nodes[id].may_say(packet, subject, heard)
+  require id == state.home(id.index, subject), is_believable(state, id.index, subject, heard)
+  claim is_harmless(state, packets, packet)
+
+  unfold is_safe(state, packets)
+  prove state.is_serving(id)
+  prove every application: Application {
+    state.stage(id, application) == state.nodes[id].stage(application)
+  }
+
+  prove every application: Application {
+    if state.nodes[id].stage(application) == :filed { state.is_accepted(application) }
+  }
+
+  prove is_honest(state, packet)
+}
+
+proof fn an_answer_is_harmless(state: State, packets: [Packet], id: NodeId, packet: Packet) {
+  require is_safe(state, packets), state.has_every_node(), state.nodes.has(id)
+  require state.nodes[id].may_answer(packet), state.are_linked(id, packet.to)
+  claim is_harmless(state, packets, packet)
+
+  unfold is_safe(state, packets)
+  if packet.message is :answer(life, answer) {
+    prove if id.index is :household { state.is_serving(id) }
+    prove packet.sender_life == state.known_life(id, id) and life == state.known_life(id, packet.to)
+    prove (answer is none) == state.awaits(id, packet.to)
+    prove every application: Application {
+      state.stage(id, application) == state.nodes[id].stage(application)
+    }
+
+    prove every application: Application {
+      is_honest_copy(state, packet, application, stage_in(answer, application))
+    }
+
+    prove is_honest(state, packet)
+    prove every application: Application { is_complete(state, packets, packet, application) } by {
+      if is_live(state, packet)
+          and state.is_between_homes(packet, application)
+          and id.index is :household {
+        the_middle_knows_enough(state, packets, application, packet.to.index)
+      }
+    }
+  }
+}
+
+// A serving household node that has heard of an end's crash has all that the end needs.
+proof fn the_middle_knows_enough(
+  state: State,
+  packets: [Packet],
+  application: Application,
+  end: Index,
+) {
+  spec middle = state.home(:household, application)
+  spec asker = state.home(end, application)
+
+  require is_safe(state, packets), state.is_serving(middle), state.awaits(asker, middle)
+  require state.known_life(middle, asker) == state.life(asker)
+
+  claim is_enough(state, packets, application, :household, end, state.stage(middle, application))
+
+  unfold is_safe(state, packets)
+  prove is_remembered(state, packets, application)
+  prove every packet in packets {
+    if end is :case and is_live(state, packet) and vouches_for(packet, application, :case) {
+      vouches_for(packet, application, :household)
+    }
+  }
+
+  prove every packet in packets {
+    if end is :appointment and is_live(state, packet) and vouches_for(packet, application, end) {
+      is_firm(state.stage(middle, application))
+    }
+  }
+}

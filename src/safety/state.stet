@@ -1,0 +1,123 @@
+// What the proofs know of the nodes, and what every event has in common.
+part of safety
+
+pub spec data State {
+  layout: Layout,
+  nodes: Map<NodeId, Node>,
+  roster: Roster,
+  crashed: List<Node>,  // Each node that has crashed, as it was at that moment.
+}
+
+// An application is accepted once its case node has filed it, even if that node has crashed since.
+pub spec fn State.is_accepted(self, application: Application) -> Bool {
+  @stage_at(:case, application) == :filed
+    or was_filed(@crashed, @home(:case, application), application)
+}
+
+spec fn was_filed(crashed: [Node], id: NodeId, application: Application) -> Bool {
+  opaque
+  any node in crashed { node.id == id and node.stage(application) == :filed }
+}
+
+pub spec fn State.is_clash(self, application: Application, clash: Clash) -> Bool {
+  @is_accepted(clash.holder) and are_rivals(@layout, clash.index, application, clash.holder)
+}
+
+pub spec fn State.bears_out(self, verdict: Verdict) -> Bool {
+  match verdict {
+    :accepted(application) => @is_accepted(application)
+    :rejected(application, clash) => @is_clash(application, clash)
+  }
+}
+
+spec fn State.home(self, index: Index, application: Application) -> NodeId {
+  @layout.home(index, application)
+}
+
+spec fn State.life(self, id: NodeId) -> Int { @roster.life(id) }
+
+spec fn State.stage(self, id: NodeId, application: Application) -> Stage? {
+  opaque
+  if @nodes.get(id) is some(node) { node.stage(application) } else { none }
+}
+
+spec fn State.stage_at(self, index: Index, application: Application) -> Stage? {
+  @stage(@home(index, application), application)
+}
+
+spec fn State.known_life(self, id: NodeId, other: NodeId) -> Int {
+  opaque
+  if @nodes.get(id) is some(node) { node.roster.life(other) } else { 0 }
+}
+
+spec fn State.awaits(self, id: NodeId, other: NodeId) -> Bool {
+  opaque
+
+  claim if result { not @is_serving(id) }
+
+  @nodes.get(id) is some(node) and node.awaited.has(other)
+}
+
+spec fn State.has_gap(self, id: NodeId, index: Index) -> Bool {
+  opaque
+  @nodes.get(id) is some(node) and node.gaps.has(index)
+}
+
+spec fn State.is_serving(self, id: NodeId) -> Bool {
+  opaque
+
+  claim if result { not (@has_gap(id, :case) and @has_gap(id, :appointment)) }
+
+  @nodes.get(id) is some(node) and node.is_serving()
+}
+
+spec fn State.are_linked(self, one: NodeId, other: NodeId) -> Bool {
+  @layout.has(one) and @layout.has(other) and are_neighbors(one, other)
+}
+
+spec fn State.is_between_homes(self, packet: Packet, application: Application) -> Bool {
+  packet.from == @home(packet.from.index, application)
+    and packet.to == @home(packet.to.index, application)
+}
+
+pub spec fn State.has_every_node(self) -> Bool {
+  every id: NodeId {
+    @nodes.has(id) == @layout.has(id)
+      and if @nodes.get(id) is some(node) { node.id == id and node.layout == @layout }
+  }
+}
+
+// Apart from a crash, an event changes one node and nothing else.
+pub spec fn changes_only(was: State, now: State, id: NodeId) -> Bool {
+  was.has_every_node()
+    and now.has_every_node()
+    and now.layout == was.layout
+    and was.layout.has(id)
+    and identical(now.roster, was.roster)
+    and identical(now.crashed, was.crashed)
+    and every other: NodeId {
+      other == id or identical(now.nodes.get(other), was.nodes.get(other))
+    }
+}
+
+pub spec fn keeps_acceptances(was: State, now: State) -> Bool {
+  every application: Application {
+    if was.is_accepted(application) { now.is_accepted(application) }
+  }
+}
+
+// Nobody has crashed, and nobody has forgotten a crash or imagined one.
+spec fn keeps_lives(was: State, now: State) -> Bool {
+  now.layout == was.layout
+    and identical(now.roster, was.roster)
+    and identical(now.crashed, was.crashed)
+    and every id: NodeId, other: NodeId {
+      was.known_life(id, other) <= now.known_life(id, other) <= was.life(other)
+    }
+}
+
+spec fn keeps_rebuilds(was: State, now: State) -> Bool {
+  (every id: NodeId { now.is_serving(id) == was.is_serving(id) })
+    and (every id: NodeId, other: NodeId { now.awaits(id, other) == was.awaits(id, other) })
+    and (every id: NodeId, index: Index { now.has_gap(id, index) == was.has_gap(id, index) })
+}
