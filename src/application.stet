@@ -31,6 +31,8 @@ pub data Application {
 }
 
 pub fn Application.key(self, index: Index) -> Str {
+  claim result == [@case, @household, @appointment][Int(index)]
+
   match index {
     :case => @case
     :household => @household

@@ -1,6 +1,8 @@
 // All the nodes, and the packets between them. The caller decides what happens next, so it can
 // lose, repeat, delay and reorder packets as it likes, and crash any node at any moment.
-import ./application { Application, Index, Verdict }
+part guarantees
+
+import ./application { Application, Clash, Index, Verdict }
 import ./layout { Layout, NodeId }
 import ./message { Packet }
 import ./node { Node }
@@ -16,18 +18,44 @@ pub type Cluster {
   crashed: ProofOnly<List<Node>> = proof_only([]),
 }
   claim @state().has_every_node() and safety.is_safe(@state(), @packets)
+  // An acceptance is never taken back.
+  claim every method {
+    @layout == old @layout and every application: Application {
+      if (old self).is_accepted(application) { @is_accepted(application) }
+    }
+  }
 
 spec fn Cluster.state(self) -> safety.State {
   safety.State { layout: @layout, nodes: @nodes, roster: @roster, crashed: @crashed }
 }
 
+pub spec fn Cluster.is_accepted(self, application: Application) -> Bool {
+  @state().is_accepted(application)
+}
+
+// Nobody is rejected unless an accepted application has one of their unique keys.
+pub spec fn Cluster.is_true(self, verdict: Verdict) -> Bool {
+  match verdict {
+    :accepted(application) => @is_accepted(application)
+    :rejected(application, clash) => @is_accepted(clash.holder)
+      and clash.holder != application
+      and @layout.unique.has(clash.index)
+      and clash.holder.key(clash.index) == application.key(clash.index)
+  }
+}
+
 pub fn Cluster.new(layout: Layout) -> Cluster {
+  claim result.layout == layout
+  claim every application: Application { not result.is_accepted(application) }
+
   cluster = Cluster { layout, nodes: Map.of(layout.nodes(), id => (id, Node(id, layout))) }
   proof safety.starting_is_safe(cluster.state())
   cluster
 }
 
 pub fn Cluster.submit(edit self, application: Application) -> Verdict? {
+  claim if result is some(verdict) { @is_true(verdict) }
+
   spec was = @state()
   reaction = @nodes[@layout.home(:case, application)].submit(application)
   proof safety.submitting_is_safe(was, @state(), @packets, application, reaction)
@@ -38,6 +66,7 @@ pub fn Cluster.submit(edit self, application: Application) -> Verdict? {
 // The packet stays in the network, where it can be delivered again until it's discarded.
 pub fn Cluster.deliver(edit self, position: Size) -> Verdict? {
   require position < @packets.size
+  claim if result is some(verdict) { @is_true(verdict) }
 
   arriving = @packets[position]
   spec was = @state()
@@ -86,7 +115,17 @@ pub fn Cluster.lost_nodes(self) -> List<NodeId> {
 }
 
 pub fn Cluster.look_up(self, index: Index, key: Str) -> Lookup {
-  @nodes[@layout.owner(index, key)].look_up(key)
+  // An answer has exactly the accepted applications with this key.
+  claim if result is :found(shown) {
+    every application: Application {
+      shown.has(application) == (@is_accepted(application) and application.key(index) == key)
+    }
+  }
+
+  owner = @layout.owner(index, key)
+  proof safety.what_is_filed_is_accepted(@state(), @packets, owner)
+  proof if @nodes[owner].is_serving() { safety.what_is_accepted_is_held(@state(), @packets, owner) }
+  @nodes[owner].look_up(key)
 }
 
 // Whether nothing more will happen until the office does something.

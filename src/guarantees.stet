@@ -1,0 +1,51 @@
+// The rules of SPEC.md, for every cluster that any series of events can produce.
+part of cluster
+
+pub proof fn accepted_applications_share_no_unique_key(
+  cluster: Cluster,
+  one: Application,
+  other: Application,
+  index: Index,
+) {
+  require cluster.is_accepted(one), cluster.is_accepted(other), one != other
+  require cluster.layout.unique.has(index)
+  claim one.key(index) != other.key(index)
+
+  safety.rivals_are_never_both_accepted(cluster.state(), cluster.packets)
+  prove not cluster.state().is_clash(one, Clash { index, holder: other })
+}
+
+// Acceptances are for good, so it wasn't accepted earlier either, and won't be later.
+pub proof fn a_rejected_application_is_never_visible(
+  cluster: Cluster,
+  application: Application,
+  clash: Clash,
+  index: Index,
+  key: Text,
+) {
+  require cluster.is_true(:rejected(application, clash))
+  claim not cluster.is_accepted(application)
+  claim if cluster.look_up(index, key) is :found(shown) { not shown.has(application) }
+
+  safety.rivals_are_never_both_accepted(cluster.state(), cluster.packets)
+  prove cluster.state().is_clash(application, clash)
+}
+
+// This holds from the moment that a rebuild ends. Lookups wait while a copy is only cleared.
+pub proof fn a_serving_node_holds_the_accepted_records_that_belong_there(
+  cluster: Cluster,
+  id: NodeId,
+  application: Application,
+) {
+  spec stage = cluster.nodes[id].stage(application)
+  spec belongs =
+    cluster.is_accepted(application) and cluster.layout.home(id.index, application) == id
+
+  require cluster.nodes.has(id), cluster.nodes[id].is_serving()
+
+  claim if stage == :filed { belongs }
+  claim if belongs { stage == :filed or stage == :cleared }
+
+  safety.what_is_filed_is_accepted(cluster.state(), cluster.packets, id)
+  safety.what_is_accepted_is_held(cluster.state(), cluster.packets, id)
+}
