@@ -12,7 +12,6 @@ pub proof fn accepted_applications_share_no_unique_key(
   claim one.key(index) != other.key(index)
 
   safety.rivals_are_never_both_accepted(cluster.state(), cluster.packets)
-  prove not cluster.state().is_clash(one, Clash { index, holder: other })
 }
 
 // Acceptances are for good, so it wasn't accepted earlier either, and won't be later.
@@ -28,7 +27,6 @@ pub proof fn a_rejected_application_is_never_visible(
   claim if cluster.look_up(index, key) is :found(shown) { not shown.has(application) }
 
   safety.rivals_are_never_both_accepted(cluster.state(), cluster.packets)
-  prove cluster.state().is_clash(application, clash)
 }
 
 // This holds from the moment that a rebuild ends. Lookups wait while a copy is only cleared.

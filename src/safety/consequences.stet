@@ -7,8 +7,6 @@ pub proof fn rivals_are_never_both_accepted(state: State, packets: [Packet]) {
     not (state.is_accepted(application) and state.is_clash(application, clash))
   }
 
-  prove has_no_rivals(state, packets) by { unfold is_safe(state, packets) }
-
   // Nothing is doomed after the last index. From there, work back up the chain.
   prove every application: Application {
     if state.is_accepted(application) { needs_key(state, packets, application, :appointment) }
@@ -30,12 +28,6 @@ pub proof fn what_is_filed_is_accepted(state: State, packets: [Packet], id: Node
       state.is_accepted(application) and id == state.layout.home(id.index, application)
     }
   }
-
-  unfold is_safe(state, packets)
-  prove every application: Application {
-    state.stage(id, application) == state.nodes[id].stage(application)
-      and is_placed(state, application)
-  }
 }
 
 pub proof fn what_is_accepted_is_held(state: State, packets: [Packet], id: NodeId) {
@@ -47,9 +39,4 @@ pub proof fn what_is_accepted_is_held(state: State, packets: [Packet], id: NodeI
   }
 
   unfold is_safe(state, packets)
-  prove state.is_serving(id)
-  prove every application: Application {
-    state.stage(id, application) == state.nodes[id].stage(application)
-      and is_remembered(state, packets, application)
-  }
 }

@@ -12,8 +12,6 @@ pub proof fn starting_is_safe(state: State) {
   prove every id: NodeId, other: NodeId {
     state.known_life(id, other) == 0 and not state.awaits(id, other)
   }
-
-  prove every application: Application { not state.is_accepted(application) }
 }
 
 pub proof fn replacing_is_safe(was: State, now: State, packets: [Packet], victim: NodeId) {
@@ -35,12 +33,6 @@ pub proof fn replacing_is_safe(was: State, now: State, packets: [Packet], victim
     now.stage(id, application) == if id == victim { none } else { was.stage(id, application) }
   }
 
-  prove every id: NodeId, application: Application {
-    was_filed(now.crashed, id, application)
-      == (was_filed(was.crashed, id, application)
-        or (id == victim and was.stage(id, application) == :filed))
-  }
-
   prove now.awaits(victim, NodeId {
     index: if victim.index is :household { :case } else { :household },
     number: 0,
@@ -57,7 +49,6 @@ pub proof fn discarding_is_safe(state: State, packets: [Packet], position: Int, 
 
   claim is_safe(state, later)
 
-  packets_in_flight_are_harmless(state, packets)
   harmless_packets_are_safe(state, packets, later)
 }
 
@@ -80,12 +71,7 @@ proof fn a_reminder_is_harmless(state: State, packets: [Packet], id: NodeId, pac
 
   unfold is_safe(state, packets)
   if packet.message is :chain(subject, step) {
-    prove state.stage(id, subject) is not none
-    prove is_placed(state, subject)
     a_step_is_harmless(state, packets, id, packet, subject, none)
-  } else {
-    prove state.awaits(id, packet.to) and packet.sender_life == state.known_life(id, id)
-    prove is_honest(state, packet)
   }
 }
 
@@ -164,6 +150,7 @@ proof fn stepping_is_safe(
   claim is_safe_reaction(was, now, packets, reaction)
 
   if not was.nodes[id].is_serving() {
+    // A node that's rebuilding only notes who sent the step.
     ignoring_changes_nothing(was, now, id)
     ignoring_is_safe(was, now, packets)
     return
@@ -196,11 +183,6 @@ pub proof fn submitting_is_safe(
 
   claim is_safe_reaction(was, now, packets, reaction)
 
-  prove is_fenced(was) by { unfold is_safe(was, packets) }
-  prove every one: NodeId, other: NodeId {
-    now.known_life(one, other) == was.known_life(one, other)
-  }
-
   stepping_is_safe(was, now, packets, none, id, application, :reserve, reaction)
 }
 
@@ -220,7 +202,7 @@ pub proof fn delivering_is_safe(
 
   claim is_safe_reaction(was, now, packets, reaction)
 
-  prove is_fenced(was) and is_honest(was, packet) by { unfold is_safe(was, packets) }
+  prove is_fenced(was) and is_honest(was, packet)
   prove every one: NodeId, other: NodeId {
     now.known_life(one, other)
       == if one == id and other == packet.from {
@@ -230,10 +212,8 @@ pub proof fn delivering_is_safe(
       }
   }
 
-  prove keeps_lives(was, now)
   prove now.nodes[id].life() == now.known_life(id, id)
   prove was.nodes[id].roster.life(packet.from) == was.known_life(id, packet.from)
-  prove was.nodes[id].awaited.has(packet.from) == was.awaits(id, packet.from)
 
   if not is_live(was, packet) or packet.message is :ask {
     ignoring_changes_nothing(was, now, id)

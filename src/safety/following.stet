@@ -13,7 +13,6 @@ proof fn ignoring_is_safe(was: State, now: State, packets: [Packet]) {
   require is_safe(was, packets), is_ignoring(was, now)
   claim is_safe(now, packets) and keeps_acceptances(was, now)
 
-  unfold is_safe(was, packets)
   prove is_fenced(now)
   prove every application: Application {
     now.is_accepted(application) == was.is_accepted(application)
@@ -32,13 +31,8 @@ proof fn ignoring_is_safe(was: State, now: State, packets: [Packet]) {
     if needs_key(now, packets, application, index) { needs_key(was, packets, application, index) }
   }
 
-  prove every packet in packets {
-    every application: Application { is_complete(now, packets, packet, application) }
-  }
-
   prove every application: Application { is_placed(now, application) }
   prove every application: Application { is_remembered(now, packets, application) }
-  prove has_no_rivals(now, packets)
 }
 
 // One serving node changes the stage of one application.
@@ -91,7 +85,6 @@ proof fn reserving_is_safe(
 
   claim is_safe(now, packets) and keeps_acceptances(was, now)
 
-  unfold is_safe(was, packets)
   prove is_fenced(now)
   prove every application: Application {
     now.is_accepted(application) == was.is_accepted(application)
@@ -118,6 +111,8 @@ proof fn reserving_is_safe(
     }
   }
 
+  // An end that knows of the household node's latest life can only have heard this from that life,
+  // so the step can't slip in behind an answer that the end has given it.
   middle = was.home(:household, subject)
   prove if here is :appointment
       and was.known_life(was.home(here, subject), middle) == was.life(middle) {
@@ -168,6 +163,8 @@ proof fn settling_is_safe(
     }
   }
 
+  // An end that knows of the household node's latest life can only have heard this from that life,
+  // so the step can't slip in behind an answer that the end has given it.
   middle = was.home(:household, subject)
   prove if here is :case
       and step is :clear

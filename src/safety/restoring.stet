@@ -82,6 +82,7 @@ proof fn restoring_is_safe(
         and is_restored_from(now, packets, application, :appointment))
   }
 
+  // By the time that a household node serves, every neighbor ignores its past lives.
   prove every application: Application {
     if arrived.to == was.home(:household, application) and now.is_serving(arrived.to) {
       not is_vouched_for(now, packets, application, :household)

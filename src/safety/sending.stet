@@ -17,21 +17,6 @@ proof fn harmless_packets_are_safe(state: State, packets: [Packet], later: [Pack
   require is_safe(state, packets), every packet in later { is_harmless(state, packets, packet) }
   claim is_safe(state, later)
 
-  unfold is_safe(state, packets)
-  prove every packet in later { is_honest(state, packet) } by {
-    unfold is_harmless(state, packets, packet)
-  }
-
-  prove every packet in later {
-    every application: Application, index: Index {
-      if is_live(state, packet) and vouches_for(packet, application, index) {
-        has_passed(state, packets, application, index)
-      }
-    }
-  } by {
-    unfold is_harmless(state, packets, packet)
-  }
-
   prove every application: Application, index: Index {
     if has_passed(state, later, application, index) {
       has_passed(state, packets, application, index)
@@ -40,26 +25,13 @@ proof fn harmless_packets_are_safe(state: State, packets: [Packet], later: [Pack
 
   prove every packet in later {
     every application: Application { is_complete(state, later, packet, application) }
-  } by {
-    unfold is_harmless(state, packets, packet)
   }
-
-  prove every application: Application { is_remembered(state, later, application) }
-  prove has_no_rivals(state, later)
-}
-
-proof fn packets_in_flight_are_harmless(state: State, packets: [Packet]) {
-  require is_safe(state, packets)
-  claim every packet in packets { is_harmless(state, packets, packet) }
-
-  unfold is_safe(state, packets)
 }
 
 proof fn sending_is_safe(state: State, packets: [Packet], sent: [Packet]) {
   require is_safe(state, packets), every packet in sent { is_harmless(state, packets, packet) }
   claim is_safe(state, packets + sent)
 
-  packets_in_flight_are_harmless(state, packets)
   harmless_packets_are_safe(state, packets, packets + sent)
 }
 
@@ -88,12 +60,6 @@ proof fn a_step_is_harmless(
   prove every application: Application {
     state.stage(id, application) == state.nodes[id].stage(application)
   }
-
-  prove every application: Application {
-    if state.nodes[id].stage(application) == :filed { state.is_accepted(application) }
-  }
-
-  prove is_honest(state, packet)
 }
 
 proof fn an_answer_is_harmless(state: State, packets: [Packet], id: NodeId, packet: Packet) {
@@ -141,12 +107,6 @@ proof fn the_middle_knows_enough(
   claim is_enough(state, packets, application, :household, end, state.stage(middle, application))
 
   unfold is_safe(state, packets)
-  prove is_remembered(state, packets, application)
-  prove every packet in packets {
-    if end is :case and is_live(state, packet) and vouches_for(packet, application, :case) {
-      vouches_for(packet, application, :household)
-    }
-  }
 
   prove every packet in packets {
     if end is :appointment and is_live(state, packet) and vouches_for(packet, application, end) {
