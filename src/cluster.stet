@@ -110,10 +110,6 @@ pub fn Cluster.can_spare(self, id: NodeId) -> Bool {
   })
 }
 
-pub fn Cluster.lost_nodes(self) -> List<NodeId> {
-  @nodes.filter_map((id, node) => if node.is_lost() { id } else { none })
-}
-
 pub fn Cluster.look_up(self, index: Index, key: Str) -> Lookup {
   // An answer has exactly the accepted applications with this key.
   claim if result is :found(shown) {

@@ -133,6 +133,10 @@ test "the rules hold on a hostile network" (seed: u64) {
   trial.settle()
 }
 
+fn Cluster.lost_nodes(self) -> List<NodeId> {
+  @nodes.filter_map((id, node) => if node.is_lost() { id } else { none })
+}
+
 test "too many crashes can stop a partition, but break no other rule" (seed: u64) {
   var rng = random.stream(seed, each(0..3))
   var trial = hostile_trial(edit rng, :reckless)

@@ -5,6 +5,7 @@ fn new_simulator(faults: Faults) -> Simulator {
 }
 
 test "one of several applications that race for an appointment gets it" (faults: Faults) {
+  set_time_limit(120s)  // A network that loses 99% of its packets needs millions of ticks.
   var simulator = new_simulator(faults)
   for n in 1..=4 { simulator.apply(form(n, n, n, 0)) }
   simulator.wait(5)
