@@ -25,6 +25,62 @@ test "--unique replaces the keys that are unique by default" with scenarios {
   })
 }
 
+test "each --unique counts, in any order" with scenarios {
+  named = List.filled_by(each(0..=3), _ => each(Index.all))
+  unique_indexes: List<Index> = if named.is_empty() { [:case, :appointment] } else { named }
+  flags = named.map(index => " --unique {index.name}").join("")
+
+  // Each of the later applications shares one key with the first, in the order of the indexes.
+  input = "apply C H A\nsettle\napply C H2 A2\napply C3 H A3\napply C4 H4 A"
+  with_tool(() => {
+    output = run_command("run{flags}", input: input).stdout
+    for index in Index.all {
+      verdict = if unique_indexes.has(index) { "rejected" } else { "accepted" }
+      expect output.contains("{verdict} #{Int(index) + 2} ")
+    }
+  })
+}
+
+// What a simulator with these settings reports of a made-up day, with every packet.
+fn traced_day(nodes: NodeCount, faults: Faults, workload: Workload) -> List<Text> {
+  layout = Layout { nodes_per_index: nodes, unique: [:case, :appointment] }
+  var simulator = Simulator(layout, faults, traces_packets: true)
+  workload.play(faults.seed, edit simulator)
+  simulator.settle()
+  Observer.note.calls.map(call => "{call.args.tick}  {call.args.event.describe()}")
+}
+
+// All but the two lines of the summary, without the padding before each tick.
+fn events_in(output: Str) -> List<Text> {
+  lines = output.lines()
+  lines[..lines.size - 2].map(line => "{line.trim_start()}")
+}
+
+// simulator.tests measures the rates themselves.
+test "each number on the command line reaches the simulator unchanged" with scenarios {
+  (nodes, seed, loss, repeats, applications, crashes) = each(
+    (1, 0, 0, 0, 5, 0),
+    (2, -3, 11, 6, 30, 3),
+    (12, 5_000_000_000, 45, 50, 8, 1),
+    (1, 7, 80, 25, 2, 1),
+  )
+
+  expected = traced_day(nodes, Faults { seed, loss, repeats }, Workload { applications, crashes })
+  network = "--nodes {nodes} --seed {seed} --loss {loss} --repeats {repeats} --trace"
+  with_tool(() => {
+    outcome = run_command("random --applications {applications} --crashes {crashes} {network}")
+    expect events_in(outcome.stdout) == expected
+  })
+}
+
+test "an option that's left out has its default" with scenarios {
+  faults = Faults { seed: 1, loss: 10, repeats: 5 }
+  expected = traced_day(3, faults, Workload { applications: 20, crashes: 2 })
+  with_tool(() => {
+    expect events_in(run_command("random --trace").stdout) == expected
+  })
+}
+
 test "a node that's rebuilding says so" with scenarios {
   with_tool(() => {
     input = "apply C1 H1 A1\nsettle\napply C2 H1 A2\ncrash household/0\nfind household H1\nshow"
@@ -64,6 +120,7 @@ test "bad input exits with 2 before anything is played" with scenarios {
       == CommandResult { exit_code: 2, stderr: "replicas: line 3: expected wait TICKS\n" }
     expect run_command("run x")
       == CommandResult { exit_code: 2, stderr: "replicas: \"x\": no such file or folder\n" }
+    expect run_command("run", input: concat(["show\n", [0xFF]])).exit_code == 2
     for option in ["--nodes 0", "--loss 100", "--repeats 51", "--unique name"] {
       expect run_command("run morning.txt {option}").exit_code == 2
     }

@@ -1,3 +1,4 @@
+import ./message { Packet }
 import ./samples { form }
 
 fn new_simulator(faults: Faults) -> Simulator {
@@ -26,4 +27,79 @@ test "a run stops when a partition can't be rebuilt" (faults: Faults) {
   var simulator = new_simulator(faults)
   for index in Index.all { simulator.crash(NodeId { index, number: 1 }) }
   expect simulator.settle() fails PartitionLost { id: NodeId { index: :household, number: 1 } }
+}
+
+// Sends many applications down their chains at once, and stops before anything is sent again.
+fn trace_a_crowd(size: Int, faults: Faults) {
+  var simulator = Simulator(Layout { nodes_per_index: 2, unique: [] }, faults, traces_packets: true)
+  for n in 1..=size { simulator.apply(form(n, n, n, n)) }
+  simulator.wait(19)
+}
+
+fn is_first_hop(packet: Packet) -> Bool {
+  packet.from.index is :case and packet.message is :chain(_, :reserve)
+}
+
+// The receipts of the applications whose first packet arrived, in the order that they did.
+fn first_arrivals() -> List<Int> {
+  Observer.note.calls.filter_map(call => match call.args.event {
+    :delivered(packet) if is_first_hop(packet) and packet.message is :chain(application, _) =>
+      application.receipt
+    else => none
+  })
+}
+
+test "the network loses the share of packets that it's told to" {
+  loss = each(0, 10, 30, 60, 90, 99)
+  trace_a_crowd(2000, Faults { seed: 1, loss, repeats: 0 })
+  lost =
+    Observer.note.calls.count(call => call.args.event is :dropped(packet) and is_first_hop(packet))
+  expect lost + first_arrivals().size == 2000
+
+  // This allows three standard deviations, which is nothing at a rate of 0.
+  expect (lost - 20 * loss).pow(2) <= 9 * 2000 * loss * (100 - loss) / 10_000
+}
+
+test "the network repeats the share of packets that it's told to" {
+  repeats = each(0, 5, 20, 50)
+  trace_a_crowd(500, Faults { seed: 1, loss: 0, repeats })
+  arrivals = first_arrivals()
+  repeated = arrivals.group_by(receipt => receipt).count((_, times) => times.size > 1)
+  expect Set.of(arrivals).size == 500
+
+  // This allows three standard deviations, which is nothing at a rate of 0.
+  expect (repeated - 5 * repeats).pow(2) <= 9 * 500 * repeats * (100 - repeats) / 10_000
+}
+
+test "packets overtake each other" {
+  trace_a_crowd(20, Faults { seed: 1, loss: 0, repeats: 0 })
+  arrivals = first_arrivals()
+  expect not arrivals.is_sorted() and not arrivals.reversed().is_sorted()
+}
+
+test "what hasn't been answered is repeated every 20 ticks" {
+  var simulator = new_simulator(Faults { seed: 1, loss: 0, repeats: 0 })
+  simulator.crash(NodeId { index: :case, number: 0 })
+  simulator.wait(19)
+  expect simulator.cluster.packets.is_empty()
+  simulator.wait(1)
+  expect simulator.cluster.packets.map(packet => packet.message) == [:ask, :ask]
+}
+
+test "a crash counts every copy that's lost, and a rebuild is announced once" {
+  faults = Faults { seed: 1, loss: 0, repeats: 50 }
+  var simulator = Simulator(Layout { nodes_per_index: 1, unique: [] }, faults)
+  (ada, case_node) = (form(1, 1, 1, 1), NodeId { index: :case, number: 0 })
+  simulator.apply(ada)
+  simulator.settle()
+  simulator.apply(form(2, 2, 2, 2))
+  simulator.cluster.discard(0)  // So only the case node knows of the second application.
+  simulator.crash(case_node)
+  simulator.settle()
+  expect Observer.note.calls.map(call => call.args.event.describe()) == [
+    "accepted #1 (C1 H1 A1)",
+    "crashed  case/0, losing 2 records",
+    "rebuilt  case/0 with 1 record",
+    "accepted #2 (C2 H2 A2)",
+  ]
 }

@@ -18,3 +18,9 @@ test "$(grep -c '  crashed ' out)" = 50
 
 # No case number or appointment reference is in two of the acceptances that were printed.
 test -z "$(awk '$2 == "accepted" { print $4; print $6 }' out | sort | uniq -d)"
+
+# At the highest rate of loss, a run still finishes, and 99 packets in 100 really are lost.
+seq 20 | sed 's/.*/apply C& H& A&/' | "$PROGRAM" run --loss 99 --trace > out
+grep -qxF '20 accepted and 0 rejected.' out
+awk '/ -> / { sent++ } /[(]lost[)]$/ { lost++ }
+  END { exit !(lost > 0.988 * sent && lost < 0.992 * sent) }' out
