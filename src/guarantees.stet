@@ -47,3 +47,56 @@ pub proof fn a_serving_node_holds_the_accepted_records_that_belong_there(
   safety.what_is_filed_is_accepted(cluster.state(), cluster.packets, id)
   safety.what_is_accepted_is_held(cluster.state(), cluster.packets, id)
 }
+
+// Once the cluster is quiet, nothing is left in progress, so a rebuilt partition is exact.
+pub proof fn a_quiet_node_holds_exactly_the_accepted_records_that_belong_there(
+  cluster: Cluster,
+  id: NodeId,
+  application: Application,
+) {
+  spec belongs =
+    cluster.is_accepted(application) and cluster.layout.home(id.index, application) == id
+
+  require cluster.is_quiet(), cluster.nodes.has(id)
+
+  claim cluster.nodes[id].stage(application) == if belongs { :filed } else { none }
+
+  a_serving_node_holds_the_accepted_records_that_belong_there(cluster, id, application)
+}
+
+// A rejection releases only what's `reserved`, so this shows that it can release all that's left.
+pub proof fn a_rejected_application_holds_only_reservations_and_none_once_it_is_quiet(
+  cluster: Cluster,
+  application: Application,
+  clash: Clash,
+  id: NodeId,
+) {
+  spec stage = cluster.nodes[id].stage(application)
+
+  require cluster.is_true(:rejected(application, clash)), cluster.nodes.has(id)
+
+  claim stage is none or stage == :reserved
+  claim if cluster.is_quiet() { stage is none }
+
+  safety.what_clashes_is_only_reserved(cluster.state(), cluster.packets, application, clash, id)
+}
+
+// So a key that was reserved and released is as free as one that was never used.
+pub proof fn in_a_quiet_cluster_only_accepted_applications_take_keys(
+  cluster: Cluster,
+  index: Index,
+  key: Text,
+) {
+  spec owner = cluster.layout.owner(index, key)
+
+  require cluster.is_quiet()
+
+  claim cluster.nodes[owner].partition.is_taken(key) == any application: Application {
+    cluster.is_accepted(application) and application.key(index) == key
+  }
+
+  claim cluster.look_up(index, key) is :found(_)
+
+  safety.what_is_filed_is_accepted(cluster.state(), cluster.packets, owner)
+  safety.what_is_accepted_is_held(cluster.state(), cluster.packets, owner)
+}

@@ -16,10 +16,15 @@ pub type Lookup =
 pub type Partition {
   pub readonly index: Index,
   by_key: Map<Text, Copies> = Map(),
-  pub readonly unsettled: Set<Application> = Set(),  // These are reserved or cleared.
+  pub readonly unsettled: Set<Application> = Set(),
 }
   claim every key, copies in @by_key {
-    every application, _ in copies { application.key(@index) == key }
+    not copies.is_empty() and every application, _ in copies { application.key(@index) == key }
+  }
+
+  // A node sends reminders for just these, so a reservation that was left out would stay for good.
+  claim every application: Application {
+    @unsettled.has(application) == (@stage(application) is some(:reserved | :cleared))
   }
 
 pub fn Partition.new(index: Index) -> Partition {
@@ -66,8 +71,8 @@ pub fn Partition.release(edit self, application: Application) {
 
 // Whether any application has this key, at any stage.
 pub fn Partition.is_taken(self, key: Str) -> Bool {
-  claim every application: Application {
-    if application.key(@index) == key and @stage(application) is not none { result }
+  claim result == any application: Application {
+    application.key(@index) == key and @stage(application) is not none
   }
 
   @by_key.has(key)

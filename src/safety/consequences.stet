@@ -40,3 +40,37 @@ pub proof fn what_is_accepted_is_held(state: State, packets: [Packet], id: NodeI
 
   unfold is_safe(state, packets)
 }
+
+pub proof fn what_clashes_is_only_reserved(
+  state: State,
+  packets: [Packet],
+  application: Application,
+  clash: Clash,
+  id: NodeId,
+) {
+  require is_safe(state, packets), state.is_clash(application, clash), state.nodes.has(id)
+  claim not is_firm(state.nodes[id].stage(application))
+
+  unfold is_safe(state, packets)
+  prove state.nodes[id].stage(application) == state.stage(id, application)
+  if not is_firm(state.stage(id, application)) { return }
+
+  // A firm copy has passed every index, and so has every accepted application.
+  prove is_placed(state, application)
+  prove every index: Index { has_passed(state, packets, application, index) }
+  prove every other: Application {
+    if other == application or state.is_accepted(other) {
+      needs_key(state, packets, other, :appointment)
+    }
+  }
+
+  prove every other: Application {
+    if other == application or state.is_accepted(other) {
+      needs_key(state, packets, other, :household)
+    }
+  }
+
+  prove every other: Application {
+    if other == application or state.is_accepted(other) { needs_key(state, packets, other, :case) }
+  }
+}
