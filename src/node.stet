@@ -1,5 +1,5 @@
 // The rules that each node follows. A node sees only its own state and the packets that reach it.
-part node_spec, rebuild
+part node_spec, node_duties, rebuild
 
 import ./application { Application, Clash, Index, Verdict }
 import ./layout { Layout, NodeId }
@@ -40,6 +40,7 @@ pub fn Node.look_up(self, key: Str) -> Lookup {
 pub fn Node.submit(edit self, application: Application) -> Reaction {
   claim has_same_place(old self, self) and identical(@roster, old @roster)
   claim has_taken_step(old self, self, application, :reserve, result)
+  claim has_kept_chain_going(old self, application, :reserve, result)
 
   @follow(application, :reserve)
 }
@@ -47,6 +48,7 @@ pub fn Node.submit(edit self, application: Application) -> Reaction {
 pub fn Node.receive(edit self, packet: Packet) -> Reaction {
   claim has_same_place(old self, self) and has_noted_sender(old self, self, packet)
   claim has_received(old self, self, packet, result)
+  claim has_done_duty(old self, packet, result)
 
   // A serving node that hears of a rejection from a live neighbor releases its reservation.
   claim if packet.message is :chain(application, :reject(_))
@@ -72,6 +74,7 @@ pub fn Node.receive(edit self, packet: Packet) -> Reaction {
 // The packets to send again when the node's timer fires, since any packet may have been lost.
 pub fn Node.reminders(self) -> List<Packet> {
   claim every packet in result { @may_remind(packet) }
+  claim @has_reminded(result)
 
   if not @is_serving() { return @awaited.map(neighbor => @packet_to(neighbor, :ask)) }
   @partition.unsettled.filter_map(application => @pass_on(application))
@@ -80,6 +83,7 @@ pub fn Node.reminders(self) -> List<Packet> {
 fn Node.follow(edit self, application: Application, step: Step) -> Reaction {
   claim has_same_place(old self, self) and identical(@roster, old @roster)
   claim has_taken_step(old self, self, application, step, result)
+  claim has_kept_chain_going(old self, application, step, result)
 
   if not @is_serving() { return Reaction {} }
   match step {

@@ -25,6 +25,7 @@ pub fn Node.is_lost(self) -> Bool { @gaps.has(:case) and @gaps.has(:appointment)
 
 fn Node.answer(self, asker: NodeId) -> Packet? {
   claim if result is some(packet) { packet.to == asker and @may_answer(packet) }
+  claim if @id.index is not :household or @is_serving() { result is not none }
 
   // Only the household index sees both ends, and it hasn't the whole story until it has heard both.
   if @id.index is :household and not @is_serving() { return none }
