@@ -25,12 +25,33 @@ pub type Cluster {
     }
   }
 
+  // Only a crash stops a node from serving.
+  claim every method except [crash] {
+    every id: NodeId {
+      if (old self).is_serving(id) { @is_serving(id) }
+    }
+  }
+
 spec fn Cluster.state(self) -> safety.State {
   safety.State { layout: @layout, nodes: @nodes, roster: @roster, crashed: @crashed }
 }
 
 pub spec fn Cluster.is_accepted(self, application: Application) -> Bool {
   @state().is_accepted(application)
+}
+
+pub spec fn Cluster.is_serving(self, id: NodeId) -> Bool {
+  @nodes.get(id) is some(node) and node.is_serving()
+}
+
+pub spec fn Cluster.is_whole(self, index: Index) -> Bool {
+  every id: NodeId {
+    if id.index == index and @layout.has(id) { @is_serving(id) }
+  }
+}
+
+pub spec fn Cluster.has_whole_index(self) -> Bool {
+  @is_whole(:case) or @is_whole(:household) or @is_whole(:appointment)
 }
 
 // Nobody is rejected unless an accepted application has one of their unique keys.
@@ -46,6 +67,7 @@ pub spec fn Cluster.is_true(self, verdict: Verdict) -> Bool {
 
 pub fn Cluster.new(layout: Layout) -> Cluster {
   claim result.layout == layout
+  claim every index: Index { result.is_whole(index) }
   claim every application: Application { not result.is_accepted(application) }
 
   cluster = Cluster { layout, nodes: Map.of(layout.nodes(), id => (id, Node(id, layout))) }
@@ -95,6 +117,9 @@ pub fn Cluster.fire_timer(edit self, id: NodeId) {
 // The node loses everything, but the packets that it has sent may still arrive.
 pub fn Cluster.crash(edit self, id: NodeId) {
   require @layout.has(id)
+  claim every other: NodeId {
+    other == id or @is_serving(other) == (old self).is_serving(other)
+  }
 
   spec was = @state()
   @crashed = proof_only(@crashed + [@nodes[id]])
@@ -105,6 +130,8 @@ pub fn Cluster.crash(edit self, id: NodeId) {
 
 // Whether some index would still be whole if this node crashed.
 pub fn Cluster.can_spare(self, id: NodeId) -> Bool {
+  claim result == any index: Index { index != id.index and @is_whole(index) }
+
   Index.all.any(index => {
     index != id.index and @layout.nodes_of(index).all(other => @nodes[other].is_serving())
   })

@@ -100,3 +100,19 @@ pub proof fn in_a_quiet_cluster_only_accepted_applications_take_keys(
   safety.what_is_filed_is_accepted(cluster.state(), cluster.packets, owner)
   safety.what_is_accepted_is_held(cluster.state(), cluster.packets, owner)
 }
+
+// A node that isn't serving is still asking for its copies.
+pub proof fn no_partition_is_given_up_while_an_index_is_whole(cluster: Cluster, id: NodeId) {
+  spec node = cluster.nodes[id]
+
+  require cluster.has_whole_index(), cluster.nodes.has(id)
+
+  claim not node.is_lost()
+  claim node.is_serving() or not node.awaited.is_empty()
+
+  if node.is_lost() {
+    safety.a_loss_leaves_no_index_whole(cluster.state(), cluster.packets, id, :case)
+    safety.a_loss_leaves_no_index_whole(cluster.state(), cluster.packets, id, :household)
+    safety.a_loss_leaves_no_index_whole(cluster.state(), cluster.packets, id, :appointment)
+  }
+}

@@ -17,12 +17,14 @@ pub spec fn Node.stage(self, application: Application) -> Stage? { @partition.st
 
 pub spec fn Node.is_fresh(self) -> Bool {
   @is_serving()
+    and @gaps.is_empty()
     and (every other: NodeId { @roster.life(other) == 0 })
     and every application: Application { @stage(application) is none }
 }
 
 pub spec fn Node.is_replacement(self, roster: Roster) -> Bool {
   identical(@roster, roster)
+    and @gaps.is_empty()
     and (every other: NodeId {
       @awaited.has(other) == (@layout.has(other) and are_neighbors(@id, other))
     })

@@ -6,7 +6,7 @@
 // - A node holds every application that has passed it and isn't doomed, or is rebuilding and will
 //   hold them all before it serves. So it's right when it finds a key free.
 part safety/state, safety/sending, safety/crashing, safety/following, safety/restoring
-part safety/events, safety/consequences
+part safety/gaps, safety/events, safety/consequences
 
 import ./application { Application, Clash, Index, Verdict }
 import ./layout { Layout, NodeId }
@@ -28,6 +28,7 @@ pub spec fn is_safe(state: State, packets: [Packet]) -> Bool {
     and (every application: Application { is_placed(state, application) })
     and (every application: Application { is_remembered(state, packets, application) })
     and has_no_rivals(state, packets)
+    and has_real_gaps(state)
 }
 
 // A node that has finished with a neighbor's answer knows that the neighbor ignores its past lives.

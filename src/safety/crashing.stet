@@ -23,7 +23,7 @@ spec fn is_crash(was: State, now: State, victim: NodeId) -> Bool {
         == if id == victim { was.are_linked(id, other) } else { was.awaits(id, other) }
     })
     and (every id: NodeId, index: Index {
-      id == victim or now.has_gap(id, index) == was.has_gap(id, index)
+      now.has_gap(id, index) == (id != victim and was.has_gap(id, index))
     })
 }
 
@@ -53,4 +53,5 @@ proof fn crash_is_safe(was: State, now: State, packets: [Packet], victim: NodeId
   prove every application: Application { is_placed(now, application) }
   prove every application: Application { is_remembered(now, packets, application) }
   prove has_no_rivals(now, packets)
+  a_crash_keeps_gaps_real(was, now, victim)
 }

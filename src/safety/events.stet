@@ -12,6 +12,9 @@ pub proof fn starting_is_safe(state: State) {
   prove every id: NodeId, other: NodeId {
     state.known_life(id, other) == 0 and not state.awaits(id, other)
   }
+
+  prove every id: NodeId, index: Index { not state.has_gap(id, index) }
+  prove has_real_gaps(state)
 }
 
 pub proof fn replacing_is_safe(was: State, now: State, packets: [Packet], victim: NodeId) {

@@ -13,6 +13,7 @@ proof fn ignoring_is_safe(was: State, now: State, packets: [Packet]) {
   require is_safe(was, packets), is_ignoring(was, now)
   claim is_safe(now, packets) and keeps_acceptances(was, now)
 
+  gaps_stay_real(was, now)
   prove is_fenced(now)
   prove every application: Application {
     now.is_accepted(application) == was.is_accepted(application)
@@ -85,6 +86,7 @@ proof fn reserving_is_safe(
 
   claim is_safe(now, packets) and keeps_acceptances(was, now)
 
+  gaps_stay_real(was, now)
   prove is_fenced(now)
   prove every application: Application {
     now.is_accepted(application) == was.is_accepted(application)
@@ -155,6 +157,7 @@ proof fn settling_is_safe(
 
   unfold is_safe(was, packets)
   prove is_honest(was, packets[position])
+  gaps_stay_real(was, now)
   prove is_fenced(now)
   prove keeps_acceptances(was, now)
   prove every application: Application {

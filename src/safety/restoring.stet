@@ -91,4 +91,5 @@ proof fn restoring_is_safe(
 
   prove every application: Application { is_remembered_in_middle(now, packets, application) }
   prove has_no_rivals(now, packets)
+  an_answer_keeps_gaps_real(was, now, arrived, answer)
 }
