@@ -16,12 +16,20 @@ pub type Cluster {
   pub readonly packets: List<Packet> = [],
   roster: Roster = Roster(),  // Whoever replaces crashed nodes keeps this, and never loses it.
   crashed: ProofOnly<List<Node>> = proof_only([]),
+  submitted: ProofOnly<List<Application>> = proof_only([]),
 }
   claim @state().has_every_node() and safety.is_safe(@state(), @packets)
   // An acceptance is never taken back.
   claim every method {
     @layout == old @layout and every application: Application {
       if (old self).is_accepted(application) { @is_accepted(application) }
+    }
+  }
+
+  // Applications come only from the office.
+  claim every method except [submit] {
+    every application: Application {
+      @was_submitted(application) == (old self).was_submitted(application)
     }
   }
 
@@ -33,11 +41,21 @@ pub type Cluster {
   }
 
 spec fn Cluster.state(self) -> safety.State {
-  safety.State { layout: @layout, nodes: @nodes, roster: @roster, crashed: @crashed }
+  safety.State {
+    layout: @layout,
+    nodes: @nodes,
+    roster: @roster,
+    crashed: @crashed,
+    submitted: @submitted,
+  }
 }
 
 pub spec fn Cluster.is_accepted(self, application: Application) -> Bool {
   @state().is_accepted(application)
+}
+
+pub spec fn Cluster.was_submitted(self, application: Application) -> Bool {
+  @state().was_submitted(application)
 }
 
 pub spec fn Cluster.is_serving(self, id: NodeId) -> Bool {
@@ -58,7 +76,8 @@ pub spec fn Cluster.has_whole_index(self) -> Bool {
 pub spec fn Cluster.is_true(self, verdict: Verdict) -> Bool {
   match verdict {
     :accepted(application) => @is_accepted(application)
-    :rejected(application, clash) => @is_accepted(clash.holder)
+    :rejected(application, clash) => @was_submitted(application)
+      and @is_accepted(clash.holder)
       and clash.holder != application
       and @layout.unique.has(clash.index)
       and clash.holder.key(clash.index) == application.key(clash.index)
@@ -68,7 +87,9 @@ pub spec fn Cluster.is_true(self, verdict: Verdict) -> Bool {
 pub fn Cluster.new(layout: Layout) -> Cluster {
   claim result.layout == layout
   claim every index: Index { result.is_whole(index) }
-  claim every application: Application { not result.is_accepted(application) }
+  claim every application: Application {
+    not result.is_accepted(application) and not result.was_submitted(application)
+  }
 
   cluster = Cluster { layout, nodes: Map.of(layout.nodes(), id => (id, Node(id, layout))) }
   proof safety.starting_is_safe(cluster.state())
@@ -77,8 +98,13 @@ pub fn Cluster.new(layout: Layout) -> Cluster {
 
 pub fn Cluster.submit(edit self, application: Application) -> Verdict? {
   claim if result is some(verdict) { @is_true(verdict) }
+  claim every other: Application {
+    @was_submitted(other) == (other == application or (old self).was_submitted(other))
+  }
 
+  @submitted = proof_only(@submitted + [application])
   spec was = @state()
+  proof safety.noting_a_submission_is_safe((old self).state(), was, @packets, application)
   reaction = @nodes[@layout.home(:case, application)].submit(application)
   proof safety.submitting_is_safe(was, @state(), @packets, application, reaction)
   if reaction.packet is some(packet) { @packets.push(packet) }

@@ -116,3 +116,14 @@ pub proof fn no_partition_is_given_up_while_an_index_is_whole(cluster: Cluster, 
     safety.a_loss_leaves_no_index_whole(cluster.state(), cluster.packets, id, :appointment)
   }
 }
+
+pub proof fn nothing_is_accepted_or_held_unless_it_was_handed_in(
+  cluster: Cluster,
+  application: Application,
+) {
+  require not cluster.was_submitted(application)
+  claim not cluster.is_accepted(application)
+  claim every _, node in cluster.nodes { node.stage(application) is none }
+
+  safety.what_is_held_was_submitted(cluster.state(), cluster.packets, application)
+}

@@ -6,7 +6,7 @@
 // - A node holds every application that has passed it and isn't doomed, or is rebuilding and will
 //   hold them all before it serves. So it's right when it finds a key free.
 part safety/state, safety/sending, safety/crashing, safety/following, safety/restoring
-part safety/gaps, safety/events, safety/consequences
+part safety/gaps, safety/submitting, safety/events, safety/consequences
 
 import ./application { Application, Clash, Index, Verdict }
 import ./layout { Layout, NodeId }
@@ -130,7 +130,8 @@ spec fn is_honest(state: State, packet: Packet) -> Bool {
 }
 
 spec fn is_honest_step(state: State, packet: Packet, application: Application, step: Step) -> Bool {
-  packet.from == state.home(packet.from.index, application)
+  state.was_submitted(application)
+    and packet.from == state.home(packet.from.index, application)
     and is_routed(state.layout, packet, application, step)
     and (if is_from_the_living(state, packet) { state.is_serving(packet.from) })
     and match step {
@@ -165,7 +166,8 @@ spec fn is_honest_copy(
   stage: Stage?,
 ) -> Bool {
   if stage is none { return true }
-  state.is_between_homes(packet, application)
+  state.was_submitted(application)
+    and state.is_between_homes(packet, application)
     and (if stage == :reserved { packet.to.index is :case })
     and (if stage == :filed { state.is_accepted(application) })
     and if is_firm(stage) and is_from_the_living(state, packet) {
@@ -213,9 +215,11 @@ spec fn is_complete(
 spec fn is_placed(state: State, application: Application) -> Bool {
   state.stage_at(:case, application) != :cleared
     and state.stage_at(:appointment, application) != :reserved
+    and (if state.is_accepted(application) { state.was_submitted(application) })
     and every id: NodeId {
       if state.stage(id, application) is some(stage) {
         id == state.home(id.index, application)
+          and state.was_submitted(application)
           and if stage is :filed { state.is_accepted(application) }
       }
     }

@@ -74,3 +74,15 @@ pub proof fn what_clashes_is_only_reserved(
     if other == application or state.is_accepted(other) { needs_key(state, packets, other, :case) }
   }
 }
+
+pub proof fn what_is_held_was_submitted(state: State, packets: [Packet], application: Application) {
+  require is_safe(state, packets)
+  claim if state.is_accepted(application) { state.was_submitted(application) }
+  claim every _, node in state.nodes {
+    if node.stage(application) is not none { state.was_submitted(application) }
+  }
+
+  unfold is_safe(state, packets)
+  prove is_placed(state, application)
+  prove every id, node in state.nodes { state.stage(id, application) == node.stage(application) }
+}

@@ -3,6 +3,7 @@ part of safety
 
 spec fn is_crash(was: State, now: State, victim: NodeId) -> Bool {
   now.layout == was.layout
+    and identical(now.submitted, was.submitted)
     and was.layout.has(victim)
     and (every application: Application {
       now.is_accepted(application) == was.is_accepted(application)

@@ -19,7 +19,7 @@ pub proof fn starting_is_safe(state: State) {
 
 pub proof fn replacing_is_safe(was: State, now: State, packets: [Packet], victim: NodeId) {
   require is_safe(was, packets), was.has_every_node(), now.has_every_node()
-  require now.layout == was.layout, was.layout.has(victim)
+  require now.layout == was.layout, identical(now.submitted, was.submitted), was.layout.has(victim)
   require every id: NodeId {
     id == victim or identical(now.nodes.get(id), was.nodes.get(id))
   }
@@ -100,6 +100,7 @@ proof fn reacting_is_safe(
   reaction: Reaction,
 ) {
   require is_safe(state, packets), state.has_every_node(), state.nodes.has(id)
+  require state.was_submitted(subject)
   require state.nodes[id].is_serving(), state.nodes[id].may_react(reaction, subject, heard)
   require id == state.home(id.index, subject), is_believable(state, id.index, subject, heard)
   claim is_safe_reaction(state, state, packets, reaction)
@@ -146,7 +147,7 @@ proof fn stepping_is_safe(
   require if position is some(at) {
     0 <= at < packets.size and brings(was, packets[at], id.index, subject, step)
   } else {
-    id.index is :case and step is :reserve
+    id.index is :case and step is :reserve and was.was_submitted(subject)
   }
 
   require has_taken_step(was.nodes[id], now.nodes[id], subject, step, reaction)
@@ -159,6 +160,7 @@ proof fn stepping_is_safe(
     return
   }
 
+  prove was.was_submitted(subject) by { unfold is_safe(was, packets) }
   following_moves_one(was, now, id, subject, step)
   if now.stage(id, subject) == was.stage(id, subject) {
     ignoring_is_safe(was, now, packets)
@@ -180,7 +182,7 @@ pub proof fn submitting_is_safe(
 ) {
   spec id = was.layout.home(:case, application)
 
-  require is_safe(was, packets), changes_only(was, now, id)
+  require is_safe(was, packets), changes_only(was, now, id), was.was_submitted(application)
   require identical(now.nodes[id].roster, was.nodes[id].roster)
   require has_taken_step(was.nodes[id], now.nodes[id], application, :reserve, reaction)
 

@@ -71,7 +71,7 @@ proof fn reserving_is_safe(
 ) {
   require is_safe(was, packets), moves_only(was, now, here, subject)
   require here is :case or any packet in packets { brings(was, packet, here, subject, :reserve) }
-  require was.stage_at(here, subject) is none
+  require was.was_submitted(subject), was.stage_at(here, subject) is none
   require if here is :appointment {
     now.stage_at(here, subject) == :cleared
   } else {

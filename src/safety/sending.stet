@@ -52,6 +52,7 @@ proof fn a_step_is_harmless(
 ) {
   require is_safe(state, packets), state.has_every_node(), state.nodes.has(id)
   require state.nodes[id].is_serving(), state.nodes[id].may_say(packet, subject, heard)
+  require state.was_submitted(subject)
   require id == state.home(id.index, subject), is_believable(state, id.index, subject, heard)
   claim is_harmless(state, packets, packet)
 

@@ -5,7 +5,8 @@ pub spec data State {
   layout: Layout,
   nodes: Map<NodeId, Node>,
   roster: Roster,
-  crashed: List<Node>,  // Each node that has crashed, as it was at that moment.
+  crashed: List<Node>,           // Each node that has crashed, as it was at that moment.
+  submitted: List<Application>,  // Each application that the office has handed in.
 }
 
 // An application is accepted once its case node has filed it, even if that node has crashed since.
@@ -19,6 +20,10 @@ spec fn was_filed(crashed: [Node], id: NodeId, application: Application) -> Bool
   any node in crashed { node.id == id and node.stage(application) == :filed }
 }
 
+pub spec fn State.was_submitted(self, application: Application) -> Bool {
+  @submitted.has(application)
+}
+
 pub spec fn State.is_clash(self, application: Application, clash: Clash) -> Bool {
   @is_accepted(clash.holder) and are_rivals(@layout, clash.index, application, clash.holder)
 }
@@ -26,7 +31,7 @@ pub spec fn State.is_clash(self, application: Application, clash: Clash) -> Bool
 pub spec fn State.bears_out(self, verdict: Verdict) -> Bool {
   match verdict {
     :accepted(application) => @is_accepted(application)
-    :rejected(application, clash) => @is_clash(application, clash)
+    :rejected(application, clash) => @was_submitted(application) and @is_clash(application, clash)
   }
 }
 
@@ -95,6 +100,7 @@ pub spec fn changes_only(was: State, now: State, id: NodeId) -> Bool {
     and was.layout.has(id)
     and identical(now.roster, was.roster)
     and identical(now.crashed, was.crashed)
+    and identical(now.submitted, was.submitted)
     and every other: NodeId {
       other == id or identical(now.nodes.get(other), was.nodes.get(other))
     }
@@ -106,11 +112,18 @@ pub spec fn keeps_acceptances(was: State, now: State) -> Bool {
   }
 }
 
+spec fn keeps_submissions(was: State, now: State) -> Bool {
+  every application: Application {
+    if was.was_submitted(application) { now.was_submitted(application) }
+  }
+}
+
 // Nobody has crashed, and nobody has forgotten a crash or imagined one.
 spec fn keeps_lives(was: State, now: State) -> Bool {
   now.layout == was.layout
     and identical(now.roster, was.roster)
     and identical(now.crashed, was.crashed)
+    and keeps_submissions(was, now)
     and every id: NodeId, other: NodeId {
       was.known_life(id, other) <= now.known_life(id, other) <= was.life(other)
     }

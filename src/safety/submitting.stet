@@ -1,0 +1,23 @@
+// The office may hand in any application at any time.
+part of safety
+
+pub proof fn noting_a_submission_is_safe(
+  was: State,
+  now: State,
+  packets: [Packet],
+  subject: Application,
+) {
+  require is_safe(was, packets)
+  require identical(now, State { ..was, submitted: was.submitted + [subject] })
+  claim is_safe(now, packets) and keeps_acceptances(was, now)
+
+  prove every id: NodeId, application: Application {
+    now.stage(id, application) == was.stage(id, application)
+  }
+
+  prove every id: NodeId, other: NodeId { now.known_life(id, other) == was.known_life(id, other) }
+  prove keeps_rebuilds(was, now)
+  prove keeps_lives(was, now) by { unfold is_safe(was, packets) }
+
+  ignoring_is_safe(was, now, packets)
+}
