@@ -1,7 +1,13 @@
 // Runs a cluster in ticks, on a network whose faults come from a seed, and plays the office.
+part office
+
 import random
 import ./application { Application, Index, Verdict }
-import ./cluster { Cluster }
+import ./cluster {
+  Cluster, a_quiet_node_holds_exactly_the_accepted_records_that_belong_there,
+  a_rejected_application_is_never_visible, no_partition_is_given_up_while_an_index_is_whole,
+  nothing_is_accepted_or_held_unless_it_was_handed_in,
+}
 import ./event { Event }
 import ./layout { Layout, NodeId }
 
@@ -33,17 +39,50 @@ pub type Simulator {
   rng: random.Rng,
   now: i128 = 0,  // This is wide enough to add up any number of waits.
 }
+  claim every verdict in @verdicts { @cluster.is_true(verdict) }
+  claim every application: Application {
+    if @cluster.was_submitted(application) { @has_applied(application) }
+  }
+
+  // The office neither forgets an application nor makes one up.
+  claim every method except [apply] {
+    every application: Application {
+      @has_applied(application) == (old self).has_applied(application)
+    }
+  }
+
+  claim every method except [crash] {
+    every index: Index {
+      if (old @cluster).is_whole(index) { @cluster.is_whole(index) }
+    }
+  }
+
+  // A run is never given up while an index is whole.
+  claim every method {
+    if (old @cluster).has_whole_index() { succeeds }
+  }
 
 pub fn Simulator.new(layout: Layout, faults: Faults, traces_packets: Bool = false) -> Simulator {
+  claim result.cluster.layout == layout and result.cluster.has_whole_index()
+  claim every application: Application { not result.has_applied(application) }
+
   Simulator { cluster: Cluster(layout), faults, traces_packets, rng: random.new(faults.seed) }
 }
 
 pub fn Simulator.apply(edit self, application: Application) {
+  claim every other: Application {
+    @has_applied(other) == (other == application or (old self).has_applied(other))
+  }
+
   @waiting.add(application)
   @submit(application)
 }
 
 pub fn Simulator.crash(edit self, id: NodeId) {
+  claim every index: Index {
+    if index != id.index and (old @cluster).is_whole(index) { @cluster.is_whole(index) }
+  }
+
   Observer.note(@now, :crashed(id, @cluster.nodes[id].partition.copies().size))
   @cluster.crash(id)
 }
@@ -66,6 +105,8 @@ pub fn Simulator.wait(edit self, ticks: u64) {
 
 // Runs until everybody has a verdict, every node is serving and the network is empty.
 pub fn Simulator.settle(edit self) {
+  claim if succeeds { @is_settled() }
+
   while not @is_settled() { @tick() }
 }
 
@@ -81,7 +122,13 @@ fn Simulator.tick(edit self) {
 
   if @now % ticks_between_reminders == 0 {
     for id in @cluster.layout.nodes() { @cluster.fire_timer(id) }
-    for application in @waiting.keys() { @submit(application) }
+    undecided = @waiting.keys()
+    for application in undecided {
+      // Without this, the proof needs a long search.
+      invariant every other in undecided { @has_applied(other) }
+
+      @submit(application)
+    }
   }
 }
 
@@ -103,6 +150,10 @@ fn Simulator.deliver(edit self, position: Size) {
   if @cluster.deliver(position) is some(verdict) { @hear(verdict) }
 
   node = @cluster.nodes[id]
+  proof if @cluster.has_whole_index() {
+    no_partition_is_given_up_while_an_index_is_whole(@cluster, id)
+  }
+
   if node.is_lost() { fail PartitionLost { id } }
   if node.is_serving() and not was_serving {
     Observer.note(@now, :rebuilt(id, node.partition.copies()))
@@ -110,11 +161,15 @@ fn Simulator.deliver(edit self, position: Size) {
 }
 
 fn Simulator.submit(edit self, application: Application) {
+  proved require @has_applied(application)
+
   if @cluster.submit(application) is some(verdict) { @hear(verdict) }
 }
 
 // A verdict can arrive more than once, and only the first is announced.
 fn Simulator.hear(edit self, verdict: Verdict) {
+  proved require @cluster.is_true(verdict)
+
   if not @waiting.swap_remove(verdict.application()) { return }
   @verdicts.push(verdict)
   Observer.note(@now, :decided(verdict))

@@ -18,6 +18,11 @@ pub data Workload {
 pub Workload is cli.Cli
 
 pub fn Workload.play(self, seed: Int, edit simulator: Simulator) {
+  // However many crashes it makes up, it never loses a partition.
+  claim if (old simulator).cluster.has_whole_index() {
+    succeeds and simulator.cluster.has_whole_index()
+  }
+
   var rng = random.stream(seed, 1), applied = 0, crashes_left = @crashes
   for events_left in reverse 1..=@applications + @crashes {
     if rng.below(events_left) < crashes_left {
