@@ -57,5 +57,16 @@ fn Node.restore(edit self, from: NodeId, answer: Copies?) {
     return
   }
 
-  for application, stage in copies { @partition.advance(application, @stage_here(stage)) }
+  for application, stage in copies {
+    // Without this, the proof needs a long search.
+    invariant every other: Application {
+      @stage(other) == merged(
+        @id.index,
+        (old self).stage(other),
+        if _rest.has(other) { none } else { copies.get(other) },
+      )
+    }
+
+    @partition.advance(application, @stage_here(stage))
+  }
 }
