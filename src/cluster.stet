@@ -1,6 +1,6 @@
 // All the nodes, and the packets between them. The caller decides what happens next, so it can
 // lose, repeat, delay and reorder packets as it likes, and crash any node at any moment.
-part guarantees
+part guarantees, progress
 
 import ./application { Application, Clash, Index, Verdict }
 import ./layout { Layout, NodeId }
@@ -102,11 +102,16 @@ pub fn Cluster.submit(edit self, application: Application) -> Verdict? {
     @was_submitted(other) == (other == application or (old self).was_submitted(other))
   }
 
+  claim if (old self).has_clear_way(application) and (old self).holds_nothing_of(application) {
+    safety.has_made_headway((old self).state(), @state(), application, @packets.last(), result, 4)
+  }
+
   @submitted = proof_only(@submitted + [application])
   spec was = @state()
   proof safety.noting_a_submission_is_safe((old self).state(), was, @packets, application)
   reaction = @nodes[@layout.home(:case, application)].submit(application)
   proof safety.submitting_is_safe(was, @state(), @packets, application, reaction)
+  proof safety.submitting_makes_headway(was, @state(), @packets, application, reaction)
   if reaction.packet is some(packet) { @packets.push(packet) }
   reaction.verdict
 }
@@ -115,11 +120,38 @@ pub fn Cluster.submit(edit self, application: Application) -> Verdict? {
 pub fn Cluster.deliver(edit self, position: Size) -> Verdict? {
   require position < @packets.size
   claim if result is some(verdict) { @is_true(verdict) }
+  claim every application: Application, hops: Size {
+    if safety.is_leading((old self).state(), (old @packets)[position], application, hops) {
+      safety.has_made_headway(
+        (old self).state(),
+        @state(),
+        application,
+        @packets.last(),
+        result,
+        hops - 1,
+      )
+    }
+  }
 
   arriving = @packets[position]
   spec was = @state()
   reaction = @nodes[arriving.to].receive(arriving)
   proof safety.delivering_is_safe(was, @state(), @packets, position, reaction)
+  prove every application: Application, hops: Size {
+    if safety.is_leading(was, arriving, application, hops) {
+      safety.has_made_headway(
+        was,
+        @state(),
+        application,
+        reaction.packet,
+        reaction.verdict,
+        hops - 1,
+      )
+    }
+  } by {
+    safety.delivering_makes_headway(was, @state(), @packets, position, reaction, application, hops)
+  }
+
   if reaction.packet is some(packet) { @packets.push(packet) }
   reaction.verdict
 }
@@ -134,6 +166,7 @@ pub fn Cluster.discard(edit self, position: Size) {
 
 pub fn Cluster.fire_timer(edit self, id: NodeId) {
   require @layout.has(id)
+  claim identical(@state(), (old self).state()) and @nodes[id].has_reminded(@packets)
 
   reminders = @nodes[id].reminders()
   proof safety.reminding_is_safe(@state(), @packets, id, reminders)

@@ -210,3 +210,34 @@ test "a request that arrives after its rejection leaves no reservation behind" {
   expect not trial.cluster.is_quiet()
   trial.settle()
 }
+
+// These show that the conditions in progress.stet can be met.
+test "in a quiet cluster, one trip decides an application" {
+  var cluster = Cluster(Layout { nodes_per_index: each(1, 3), unique: Index.all })
+  (ada, index) = (form(1, 1, 1, 1), each(Index.all))
+  expect decide_in_one_trip(edit cluster, ada) == :accepted(ada)
+  var trial = Trial { cluster, submitted: Set.of([ada]) }
+  trial.settle()
+
+  ben = [form(2, 1, 2, 2), form(2, 2, 1, 2), form(2, 2, 2, 1)][Int(index)]
+  expect decide_in_one_trip(edit trial.cluster, ben) == :rejected(ben, Clash { index, holder: ada })
+  cy = form(3, 2, 2, 2)
+  expect decide_in_one_trip(edit trial.cluster, cy) == :accepted(cy)
+}
+
+test "one trip releases what a lost packet left reserved" {
+  var trial = one_chain()
+  (ada, ben) = (form(1, 1, 1, 1), form(2, 2, 2, 1))
+  trial.submit(ada)
+  trial.settle()
+  trial.submit(ben)
+  for _ in 0..each(0..=3) {
+    trial.deliver(0)
+    trial.cluster.discard(0)
+  }
+
+  trial.cluster.discard(0)
+  expect holds(trial.cluster, :case, ben)
+  release_in_one_trip(edit trial.cluster, ben)
+  expect not Index.all.any(index => holds(trial.cluster, index, ben))
+}

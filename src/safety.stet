@@ -6,14 +6,15 @@
 // - A node holds every application that has passed it and isn't doomed, or is rebuilding and will
 //   hold them all before it serves. So it's right when it finds a key free.
 part safety/state, safety/sending, safety/crashing, safety/following, safety/restoring
-part safety/gaps, safety/submitting, safety/events, safety/consequences
+part safety/gaps, safety/submitting, safety/events, safety/consequences, safety/headway
 
 import ./application { Application, Clash, Index, Verdict }
 import ./layout { Layout, NodeId }
 import ./message { Packet, Step }
 import ./node {
   Node, Reaction, are_neighbors, are_rivals, has_followed, has_ignored, has_noted_sender,
-  has_received, has_restored, has_taken_step, is_firm, is_move, is_routed, merged, stage_in,
+  has_done_duty, has_kept_chain_going, has_received, has_restored, has_taken_step, is_firm, is_move,
+  is_routed, merged, stage_in,
 }
 import ./partition { Copies, Stage }
 import ./roster { Roster }

@@ -10,6 +10,9 @@ pub proof fn noting_a_submission_is_safe(
   require is_safe(was, packets)
   require identical(now, State { ..was, submitted: was.submitted + [subject] })
   claim is_safe(now, packets) and keeps_acceptances(was, now)
+  claim now.has_clash(subject) == was.has_clash(subject)
+  claim now.has_clear_way(subject) == was.has_clear_way(subject)
+  claim now.is_absent_from(0, subject) == was.is_absent_from(0, subject)
 
   prove every id: NodeId, application: Application {
     now.stage(id, application) == was.stage(id, application)

@@ -1,0 +1,112 @@
+// Shows that the rules get things done. Each public function plays a short stretch in which no
+// packet is lost and no node crashes, starting from any cluster that earlier faults can have left.
+// They're here for their claims, and the program doesn't call them.
+part of cluster
+
+// An accepted application has one of this one's unique keys.
+pub spec fn Cluster.has_clash(self, application: Application) -> Bool {
+  @state().has_clash(application)
+}
+
+// The application's three nodes are serving, and none has a rival of it that's still in progress.
+pub spec fn Cluster.has_clear_way(self, application: Application) -> Bool {
+  @state().has_clear_way(application)
+}
+
+pub spec fn Cluster.holds_nothing_of(self, application: Application) -> Bool {
+  @state().is_absent_from(0, application)
+}
+
+pub proof fn a_quiet_cluster_has_a_clear_way(cluster: Cluster, application: Application) {
+  require cluster.is_quiet()
+  claim cluster.has_clear_way(application)
+
+  safety.a_quiet_cluster_has_a_clear_way(cluster.state(), application)
+}
+
+// A new application is accepted unless it clashes, and then it's rejected and leaves nothing
+// behind.
+pub fn decide_in_one_trip(edit cluster: Cluster, application: Application) -> Verdict? {
+  proved require cluster.has_clear_way(application) and cluster.holds_nothing_of(application)
+  claim if (old cluster).has_clash(application) {
+    result is some(:rejected(subject, _))
+      and subject == application
+      and cluster.holds_nothing_of(application)
+  } else {
+    result == :accepted(application)
+  }
+
+  if cluster.submit(application) is some(verdict) { return verdict }
+  follow(edit cluster, cluster.packets.size - 1, application)
+}
+
+// Whatever a rejected application still holds, one reminder is enough to have it all released.
+pub fn release_in_one_trip(edit cluster: Cluster, application: Application) {
+  proved require cluster.has_clear_way(application) and cluster.has_clash(application)
+  claim cluster.holds_nothing_of(application)
+
+  proof if cluster.state().is_left_at(:appointment, application) {
+    safety.a_leftover_is_reserved(cluster.state(), cluster.packets, :appointment, application)
+  }
+
+  if holds(cluster, :household, application) {
+    chase(edit cluster, :household, :appointment, application)
+  } else if holds(cluster, :case, application) {
+    chase(edit cluster, :case, :household, application)
+  }
+}
+
+fn holds(cluster: Cluster, index: Index, application: Application) -> Bool {
+  cluster.nodes[cluster.layout.home(index, application)].partition.stage(application) is not none
+}
+
+// Fires the timer of the last node that holds the application, and follows its reminder.
+fn chase(edit cluster: Cluster, here: Index, next: Index, application: Application) {
+  proved require cluster.has_clear_way(application)
+    and cluster.state().is_left_at(here, application)
+  proved require here.next() == next
+  claim cluster.holds_nothing_of(application)
+
+  id = cluster.layout.home(here, application)
+  proof safety.a_leftover_is_reserved(cluster.state(), cluster.packets, here, application)
+  reminder = Packet {
+    from: id,
+    sender_life: cluster.nodes[id].life(),
+    to: cluster.layout.home(next, application),
+    message: :chain(application, :reserve),
+  }
+
+  cluster.fire_timer(id)
+  position = cluster.packets.find(reminder) else return
+  _ = follow(edit cluster, position, application)
+}
+
+// Delivers this packet, and then each one that it leads to, until there's a verdict.
+fn follow(edit cluster: Cluster, position: Size, application: Application) -> Verdict? {
+  proved require position < cluster.packets.size
+  proved require safety.is_leading(cluster.state(), cluster.packets[position], application, 4)
+  claim safety.has_made_headway(
+    (old cluster).state(),
+    cluster.state(),
+    application,
+    none,
+    result,
+    0,
+  )
+
+  var verdict = cluster.deliver(position)
+  for delivered in 1..4 {
+    invariant safety.has_made_headway(
+      (old cluster).state(),
+      cluster.state(),
+      application,
+      cluster.packets.last(),
+      verdict,
+      4 - delivered,
+    )
+
+    if verdict is none { verdict = cluster.deliver(cluster.packets.size - 1) }
+  }
+
+  verdict
+}
