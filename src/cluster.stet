@@ -120,6 +120,12 @@ pub fn Cluster.submit(edit self, application: Application) -> Verdict? {
 pub fn Cluster.deliver(edit self, position: Size) -> Verdict? {
   require position < @packets.size
   claim if result is some(verdict) { @is_true(verdict) }
+  claim safety.has_helped_rebuild(
+    (old self).state(),
+    @state(),
+    (old @packets)[position],
+    @packets.last(),
+  )
   claim every application: Application, hops: Size {
     if safety.is_leading((old self).state(), (old @packets)[position], application, hops) {
       safety.has_made_headway(
@@ -137,6 +143,7 @@ pub fn Cluster.deliver(edit self, position: Size) -> Verdict? {
   spec was = @state()
   reaction = @nodes[arriving.to].receive(arriving)
   proof safety.delivering_is_safe(was, @state(), @packets, position, reaction)
+  proof safety.delivering_helps_rebuilds(was, @state(), @packets, position, reaction)
   prove every application: Application, hops: Size {
     if safety.is_leading(was, arriving, application, hops) {
       safety.has_made_headway(

@@ -241,3 +241,18 @@ test "one trip releases what a lost packet left reserved" {
   release_in_one_trip(edit trial.cluster, ben)
   expect not Index.all.any(index => holds(trial.cluster, index, ben))
 }
+
+test "one round of requests rebuilds each node" {
+  var trial = Trial { cluster: Cluster(Layout { nodes_per_index: each(1, 3), unique: Index.all }) }
+  for n in 1..=4 { trial.submit(form(n, n, n, n)) }
+  trial.settle()
+
+  spared = each(Index.all)
+  victims = trial.cluster.layout.nodes().filter(id => id.index != spared)
+  for id in victims { trial.cluster.crash(id) }
+  for id in victims.sorted_by(victim => victim.index is not :household) {
+    rebuild_in_one_round(edit trial.cluster, id)
+    expect trial.cluster.nodes[id].is_serving()
+    trial.check_rules()
+  }
+}

@@ -56,6 +56,59 @@ pub fn release_in_one_trip(edit cluster: Cluster, application: Application) {
   }
 }
 
+// The household index can always be rebuilt first, and the other two can be once it's whole.
+pub fn rebuild_in_one_round(edit cluster: Cluster, id: NodeId) {
+  proved require cluster.layout.has(id) and cluster.has_whole_index()
+  proved require id.index is :household or cluster.is_whole(:household)
+  claim cluster.is_serving(id)
+
+  neighbors = cluster.nodes[id].awaited.keys()
+  for asked, neighbor in neighbors {
+    invariant cluster.layout == (old cluster).layout
+    invariant every other: NodeId {
+      if (old cluster).is_serving(other) { cluster.is_serving(other) }
+    }
+
+    invariant every other in cluster.nodes[id].awaited { neighbors[asked..].has(other) }
+
+    if cluster.nodes[id].awaited.has(neighbor) { hear_from(edit cluster, id, neighbor) }
+  }
+
+  proof no_partition_is_given_up_while_an_index_is_whole(cluster, id)
+}
+
+// Fires the node's timer, and delivers its request to this neighbor and then the answer.
+fn hear_from(edit cluster: Cluster, id: NodeId, neighbor: NodeId) {
+  proved require cluster.layout.has(id) and cluster.nodes[id].awaited.has(neighbor)
+  proved require id.index is :household or cluster.is_whole(:household)
+  claim cluster.layout == (old cluster).layout
+  claim every other: NodeId {
+    if (old cluster).is_serving(other) { cluster.is_serving(other) }
+  }
+
+  claim every other in cluster.nodes[id].awaited {
+    other != neighbor and (old cluster).nodes[id].awaited.has(other)
+  }
+
+  request = Packet { from: id, sender_life: cluster.nodes[id].life(), to: neighbor, message: :ask }
+  proof safety.a_request_is_due(cluster.state(), cluster.packets, request)
+  cluster.fire_timer(id)
+  position = cluster.packets.find(request) else return
+  prove cluster.packets[position].message is :ask
+    and safety.is_due_ask(cluster.state(), cluster.packets[position])
+  _ = cluster.deliver(position)
+  prove safety.is_due_answer(cluster.state(), cluster.packets[cluster.packets.size - 1])
+  _ = cluster.deliver(cluster.packets.size - 1)
+  prove not cluster.state().awaits(id, neighbor)
+  prove every other: NodeId {
+    cluster.state().awaits(id, other) == cluster.nodes[id].awaited.has(other)
+  }
+
+  prove every other: NodeId {
+    (old cluster).state().awaits(id, other) == (old cluster).nodes[id].awaited.has(other)
+  }
+}
+
 fn holds(cluster: Cluster, index: Index, application: Application) -> Bool {
   cluster.nodes[cluster.layout.home(index, application)].partition.stage(application) is not none
 }

@@ -6,7 +6,12 @@
 // - A node holds every application that has passed it and isn't doomed, or is rebuilding and will
 //   hold them all before it serves. So it's right when it finds a key free.
 part safety/state, safety/sending, safety/crashing, safety/following, safety/restoring
-part safety/gaps, safety/submitting, safety/events, safety/consequences, safety/headway
+part safety/gaps
+part safety/submitting
+part safety/events
+part safety/consequences
+part safety/headway
+part safety/answering
 
 import ./application { Application, Clash, Index, Verdict }
 import ./layout { Layout, NodeId }

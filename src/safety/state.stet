@@ -55,7 +55,7 @@ spec fn State.known_life(self, id: NodeId, other: NodeId) -> Int {
   if @nodes.get(id) is some(node) { node.roster.life(other) } else { 0 }
 }
 
-spec fn State.awaits(self, id: NodeId, other: NodeId) -> Bool {
+pub spec fn State.awaits(self, id: NodeId, other: NodeId) -> Bool {
   opaque
 
   claim if result { not @is_serving(id) }
@@ -76,7 +76,7 @@ spec fn State.is_serving(self, id: NodeId) -> Bool {
   @nodes.get(id) is some(node) and node.is_serving()
 }
 
-spec fn State.are_linked(self, one: NodeId, other: NodeId) -> Bool {
+pub spec fn State.are_linked(self, one: NodeId, other: NodeId) -> Bool {
   @layout.has(one) and @layout.has(other) and are_neighbors(one, other)
 }
 
