@@ -183,6 +183,8 @@ pub fn Cluster.fire_timer(edit self, id: NodeId) {
 // The node loses everything, but the packets that it has sent may still arrive.
 pub fn Cluster.crash(edit self, id: NodeId) {
   require @layout.has(id)
+  claim not @is_serving(id)
+    and every application: Application { @nodes[id].stage(application) is none }
   claim every other: NodeId {
     other == id or @is_serving(other) == (old self).is_serving(other)
   }

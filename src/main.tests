@@ -25,9 +25,12 @@ test "--unique replaces the keys that are unique by default" with scenarios {
   })
 }
 
+fn or_default(named: [Index]) -> List<Index> {
+  if named.is_empty() { [:case, :appointment] } else { copy named }
+}
+
 test "each --unique counts, in any order" with scenarios {
   named = List.filled_by(each(0..=3), _ => each(Index.all))
-  unique_indexes: List<Index> = if named.is_empty() { [:case, :appointment] } else { named }
   flags = named.map(index => " --unique {index.name}").join("")
 
   // Each of the later applications shares one key with the first, in the order of the indexes.
@@ -35,7 +38,7 @@ test "each --unique counts, in any order" with scenarios {
   with_tool(() => {
     output = run_command("run{flags}", input: input).stdout
     for index in Index.all {
-      verdict = if unique_indexes.has(index) { "rejected" } else { "accepted" }
+      verdict = if or_default(named).has(index) { "rejected" } else { "accepted" }
       expect output.contains("{verdict} #{Int(index) + 2} ")
     }
   })
@@ -124,5 +127,96 @@ test "bad input exits with 2 before anything is played" with scenarios {
     for option in ["--nodes 0", "--loss 100", "--repeats 51", "--unique name"] {
       expect run_command("run morning.txt {option}").exit_code == 2
     }
+  })
+}
+
+// Keys are compared exactly, so two of these differ only in their case.
+const few_keys: List<Text> = ["k", "K", "k#"]
+
+type Choice = Int where 0 <= it <= 2
+type Action = apply(Choice, Choice, Choice) | crash(Index, node: u8) | wait(ticks: u8)
+type Actions = List<Action> where it.size <= 30
+type FewNodes = Int where 1 <= it <= 5
+
+// The rest of each printed line that has this word after its tick.
+fn lines_of(output: Str, word: Str) -> List<Text> {
+  output.lines()
+    .map(line => line.words().list())
+    .filter(words => words.get(1) == word)
+    .map(words => words[2..].join(" "))
+}
+
+fn listed(items: [Text]) -> Text {
+  if items.is_empty() { "nothing" } else { items.join(", ") }
+}
+
+// Judges a run by its output alone. `forms` has the three keys of each application in its script.
+fn check_printed_run(output: Str, forms: [List<Text>], unique_indexes: [Index]) {
+  names = List.filled_by(forms.size, n => "#{n + 1} ({forms[n].join(" ")})")
+  (acceptances, rejections) = (lines_of(output, "accepted"), lines_of(output, "rejected"))
+  accepted = List.filled_by(forms.size, n => n).filter(n => acceptances.has(names[n]))
+  expect output.contains("{accepted.size} accepted and {forms.size - accepted.size} rejected.\n")
+  expect acceptances.size == accepted.size + 1  // The summary has that word in the same place.
+  expect rejections.size == forms.size - accepted.size
+
+  for n, keys in forms {
+    clashes = unique_indexes.flat_map(index => {
+      key = keys[Int(index)]
+      holders = accepted.filter(other => other != n and forms[other][Int(index)] == key)
+      holders.map(holder => "{names[n]}: {index.key_name} {key} belongs to #{holder + 1}")
+    })
+
+    expect if accepted.has(n) {
+      clashes.is_empty()
+    } else {
+      clashes.any(one => rejections.has(one))
+    }
+  }
+
+  expect lines_of(output, "lookup") == Index.all.flat_map(index => few_keys.map(key => {
+    found = accepted.filter(n => forms[n][Int(index)] == key)
+    "{index.name} {key}: {listed(found.map(n => names[n]))}"
+  }))
+
+  for index in Index.all {
+    nodes = lines_of(output, "node").filter(line => line.starts_with(index.name))
+    held = nodes.flat_map(line => (line.cut(' ').1 else "").split(',').map(item => "{item.trim()}"))
+    expect held.filter(item => item != "nothing").sorted()
+      == accepted.map(n => "{names[n]} filed").sorted()
+  }
+}
+
+test "what a script prints keeps the spec's rules" (
+  actions: Actions,
+  nodes: FewNodes,
+  spared: Index,
+  unique_indexes: List<Index>,
+  seed: Int,
+) with scenarios {
+  var lines = List<Text>(), forms = List<List<Text>>(), victims = Set<Text>()
+  for action in actions {
+    match action {
+      :apply(case, household, appointment) => {
+        keys = [case, household, appointment].map(choice => few_keys[choice])
+        lines.push("apply {keys.join(" ")}")
+        forms.push(keys)
+      }
+      :crash(index, node) => if index != spared {
+        victim = "{index.name}/{Int(node) % nodes}"
+        lines.push("crash {victim}")
+        victims.add(victim)
+      }
+      :wait(ticks) => lines.push("wait {ticks}")
+    }
+  }
+
+  lines.append(["settle", "show"])
+  lines.append(Index.all.flat_map(index => few_keys.map(key => "find {index.name} {key}")))
+  flags = unique_indexes.map(index => " --unique {index.name}").join("")
+  with_tool(() => {
+    outcome = run_command("run --nodes {nodes} --seed {seed}{flags}", input: lines.join("\n"))
+    expect outcome.exit_code == 0
+    check_printed_run(outcome.stdout, forms, or_default(unique_indexes))
+    expect Set.of(lines_of(outcome.stdout, "rebuilt").map(line => "{line.cut(' ').0}")) == victims
   })
 }

@@ -79,6 +79,7 @@ pub fn Simulator.apply(edit self, application: Application) {
 }
 
 pub fn Simulator.crash(edit self, id: NodeId) {
+  claim not @cluster.is_serving(id)
   claim every index: Index {
     if index != id.index and (old @cluster).is_whole(index) { @cluster.is_whole(index) }
   }
