@@ -43,3 +43,25 @@ test "a missing record, an extra one and a leftover reservation are found" {
   _ = cluster.submit(relative)
   expect audit(cluster, [:accepted(ada)]) fails :wrong_contents(case_node)
 }
+
+test "a shared key is found in every unique index" {
+  cluster = Cluster(Layout { nodes_per_index: 1, unique: Index.all })
+  index = each(Index.all)
+  other = [form(2, 1, 2, 2), form(2, 2, 1, 2), form(2, 2, 2, 1)][Int(index)]
+  expect audit(cluster, [:accepted(ada), :accepted(other)]) fails :shared_key(index, ada.key(index))
+}
+
+test "a copy that's lost or not yet filed is found in every index" {
+  var wiped = cluster_with_ada()
+  id = NodeId { index: each(Index.all), number: 0 }
+  wiped.crash(id)
+  expect audit(wiped, [:accepted(ada)]) fails :wrong_contents(id)
+
+  var unpublished = Cluster(wiped.layout)
+  _ = unpublished.submit(ada)
+  for position in 0..4 { _ = unpublished.deliver(position) }
+  expect audit(unpublished, [:accepted(ada)]) fails :wrong_contents(NodeId {
+    index: :household,
+    number: 0,
+  })
+}

@@ -123,7 +123,13 @@ test "bad input exits with 2 before anything is played" with scenarios {
       == CommandResult { exit_code: 2, stderr: "replicas: line 3: expected wait TICKS\n" }
     expect run_command("run x")
       == CommandResult { exit_code: 2, stderr: "replicas: \"x\": no such file or folder\n" }
-    expect run_command("run", input: concat(["show\n", [0xFF]])).exit_code == 2
+    expect run_command("run", input: "show\n".repeat(11) + "wait").stderr
+      == "replicas: line 12: expected wait TICKS\n"
+    expect run_command("run", input: concat(["show\n", [0xFF]])) == CommandResult {
+      exit_code: 2,
+      stderr: "replicas: \"standard input\": it isn't UTF-8 text\n",
+    }
+
     for option in ["--nodes 0", "--loss 100", "--repeats 51", "--unique name"] {
       expect run_command("run morning.txt {option}").exit_code == 2
     }

@@ -37,3 +37,12 @@ test problem_in {
   "wait -1"        => :bad_wait
   "show all"       => :extra_words
 }
+
+test "a key is any word, and only a # that begins a line makes a comment" {
+  expect parse("  # apply C1 H1 A1\n \t\napply c#1 #h É\nfind case c#1", two_each) == [
+    :apply(Application { receipt: 1, case: "c#1", household: "#h", appointment: "É" }),
+    :find(:case, "c#1"),
+  ]
+
+  expect problem_in("show # everything") == :extra_words
+}

@@ -103,3 +103,29 @@ test "a crash counts every copy that's lost, and a rebuild is announced once" {
     "accepted #2 (C2 H2 A2)",
   ]
 }
+
+test "a rebuild and a listing report the copies that are still in progress" {
+  faults = Faults { seed: 1, loss: 0, repeats: 0 }
+  var simulator = Simulator(Layout { nodes_per_index: 1, unique: [] }, faults)
+  simulator.apply(form(1, 1, 1, 1))
+  for position in 0..2 { simulator.deliver(position) }
+
+  // The household node gets the copy back from the appointment node, where it has cleared.
+  household_node = NodeId { index: :household, number: 0 }
+  simulator.crash(household_node)
+  simulator.cluster.fire_timer(household_node)
+  for position in 3..7 { simulator.deliver(position) }
+  simulator.show()
+  expect Observer.note.calls.map(call => call.args.event.describe()) == [
+    "crashed  household/0, losing 1 record",
+    "rebuilt  household/0 with 0 records, and 1 in progress",
+    "node     case/0: #1 (C1 H1 A1) reserved",
+    "node     household/0: #1 (C1 H1 A1) cleared",
+    "node     appointment/0: #1 (C1 H1 A1) cleared",
+  ]
+}
+
+test "each seed gives the network faults of its own" {
+  for seed in -5..5 { trace_a_crowd(20, Faults { seed, loss: 0, repeats: 0 }) }
+  expect Set.of(first_arrivals().chunks(20).map(order => copy order)).size == 10
+}

@@ -1,6 +1,6 @@
 import ./application { Index }
 import ./audit
-import ./layout { Layout }
+import ./layout { Layout, NodeId }
 import ./simulator { Faults, Observer }
 
 test "a busy day with crashes passes the audit" (seed: Int, unique_indexes: List<Index>) {
@@ -13,4 +13,46 @@ test "a busy day with crashes passes the audit" (seed: Int, unique_indexes: List
   expect tally.accepted + tally.rejected == 60
   expect Observer.note.calls.count(call => call.args.event is :decided(_)) == 60
   expect Observer.note.calls.count(call => call.args.event is :crashed(_, _)) == 8
+}
+
+// The network's seed is fixed, so any difference between two days comes from the workload.
+fn play_day(seed: Int, workload: Workload) -> Simulator {
+  layout = Layout { nodes_per_index: 2, unique: Index.all }
+  var simulator = Simulator(layout, Faults { seed: 1, loss: 0, repeats: 0 })
+  workload.play(seed, edit simulator)
+  simulator.settle()
+  simulator
+}
+
+test "a made-up day has clashes in every index, and applications that overtake each other" {
+  verdicts = play_day(1, Workload { applications: 300, crashes: 0 }).verdicts
+  for index in Index.all {
+    expect verdicts.any(verdict => verdict is :rejected(_, clash) and clash.index == index)
+  }
+
+  receipts = verdicts.map(verdict => verdict.application().receipt)
+  expect receipts.sorted() == List.filled_by(300, n => n + 1)
+  expect List.filled_by(300, n => receipts[n] - n).any(lead => lead > 5)
+}
+
+test "a made-up day can crash any node, and its crashes overlap" {
+  simulator = play_day(1, Workload { applications: 0, crashes: 40 })
+  var victims = Set<NodeId>(), down = Set<NodeId>(), most_down = 0
+  for call in Observer.note.calls {
+    if call.args.event is :rebuilt(id, _) { down.swap_remove(id) }
+    if call.args.event is :crashed(id, _) {
+      victims.add(id)
+      down.add(id)
+      most_down = max(most_down, down.size)
+    }
+  }
+
+  expect victims == Set.of(simulator.cluster.layout.nodes())
+  expect most_down > 2 and down.is_empty()
+}
+
+test "each seed makes up a day of its own" {
+  days =
+    List.filled_by(10, seed => play_day(seed, Workload { applications: 40, crashes: 0 }).verdicts)
+  for day in days { expect days.count(other => other == day) == 1 }
 }
