@@ -221,6 +221,11 @@ pub fn Cluster.look_up(self, index: Index, key: Str) -> Lookup {
 
 // Whether nothing more will happen until the office does something.
 pub fn Cluster.is_quiet(self) -> Bool {
+  // No late packet can make a reservation again, and no timer can send anything.
+  claim if result {
+    @packets.is_empty() and every _, node in @nodes { node.reminders().is_empty() }
+  }
+
   @packets.is_empty()
     and @nodes.all((_, node) => node.is_serving() and node.partition.unsettled.is_empty())
 }
