@@ -25,6 +25,8 @@ pub proof fn a_settled_run_holds_exactly_what_the_office_heard_was_accepted(
   claim cluster.nodes[id].stage(application) == if belongs { :filed } else { none }
 
   a_quiet_node_holds_exactly_the_accepted_records_that_belong_there(cluster, id, application)
+
+  // So whatever is accepted has a verdict, which can't be a rejection.
   if not cluster.was_submitted(application) {
     nothing_is_accepted_or_held_unless_it_was_handed_in(cluster, application)
   }

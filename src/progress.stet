@@ -64,11 +64,6 @@ pub fn rebuild_in_one_round(edit cluster: Cluster, id: NodeId) {
 
   neighbors = cluster.nodes[id].awaited.keys()
   for asked, neighbor in neighbors {
-    invariant cluster.layout == (old cluster).layout
-    invariant every other: NodeId {
-      if (old cluster).is_serving(other) { cluster.is_serving(other) }
-    }
-
     invariant every other in cluster.nodes[id].awaited { neighbors[asked..].has(other) }
 
     if cluster.nodes[id].awaited.has(neighbor) { hear_from(edit cluster, id, neighbor) }

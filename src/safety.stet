@@ -5,6 +5,10 @@
 // - Two rivals never both pass an index, unless one is doomed by a clash further down the chain.
 // - A node holds every application that has passed it and isn't doomed, or is rebuilding and will
 //   hold them all before it serves. So it's right when it finds a key free.
+//
+// It also says that every application in a node or a packet came from the office, and that a node
+// gives up on an index only while that index isn't whole. The last two parts use it to show what
+// the arrival of a packet gets done.
 part safety/state, safety/sending, safety/crashing, safety/following, safety/restoring
 part safety/gaps
 part safety/submitting

@@ -44,7 +44,6 @@ pub proof fn delivering_helps_rebuilds(
 
   claim has_helped_rebuild(was, now, packet, reaction.packet)
 
-  prove is_fenced(was) and is_honest(was, packet)
   prove every one: NodeId, other: NodeId {
     now.known_life(one, other)
       == if one == id and other == packet.from {
@@ -56,12 +55,6 @@ pub proof fn delivering_helps_rebuilds(
 
   prove now.nodes[id].life() == now.known_life(id, id)
   prove was.nodes[id].roster.life(packet.from) == was.known_life(id, packet.from)
-  prove now.nodes[id].roster.life(packet.from) == now.known_life(id, packet.from)
-  prove every other: NodeId { now.awaits(id, other) == now.nodes[id].awaited.has(other) }
-  prove every other: NodeId { was.awaits(id, other) == was.nodes[id].awaited.has(other) }
-  prove every one: NodeId, other: NodeId {
-    one == id or now.awaits(one, other) == was.awaits(one, other)
-  }
 
   prove was.is_serving(id) == was.nodes[id].is_serving()
 }
@@ -77,7 +70,4 @@ pub proof fn a_request_is_due(state: State, packets: [Packet], packet: Packet) {
   claim if packet.to.index is not :household or state.nodes[packet.to].is_serving() {
     is_due_ask(state, packet)
   }
-
-  prove is_fenced(state) and state.awaits(packet.from, packet.to)
-  prove asker.life() == state.known_life(packet.from, packet.from)
 }

@@ -51,13 +51,10 @@ pub proof fn what_clashes_is_only_reserved(
   require is_safe(state, packets), state.is_clash(application, clash), state.nodes.has(id)
   claim not is_firm(state.nodes[id].stage(application))
 
-  unfold is_safe(state, packets)
-  prove state.nodes[id].stage(application) == state.stage(id, application)
   if not is_firm(state.stage(id, application)) { return }
 
   // A firm copy has passed every index, and so has every accepted application.
   prove is_placed(state, application)
-  prove every index: Index { has_passed(state, packets, application, index) }
   prove every other: Application {
     if other == application or state.is_accepted(other) {
       needs_key(state, packets, other, :appointment)
@@ -81,8 +78,4 @@ pub proof fn what_is_held_was_submitted(state: State, packets: [Packet], applica
   claim every _, node in state.nodes {
     if node.stage(application) is not none { state.was_submitted(application) }
   }
-
-  unfold is_safe(state, packets)
-  prove is_placed(state, application)
-  prove every id, node in state.nodes { state.stage(id, application) == node.stage(application) }
 }

@@ -14,7 +14,6 @@ pub proof fn starting_is_safe(state: State) {
   }
 
   prove every id: NodeId, index: Index { not state.has_gap(id, index) }
-  prove has_real_gaps(state)
 }
 
 pub proof fn replacing_is_safe(was: State, now: State, packets: [Packet], victim: NodeId) {
@@ -72,7 +71,6 @@ proof fn a_reminder_is_harmless(state: State, packets: [Packet], id: NodeId, pac
   require state.nodes[id].may_remind(packet)
   claim is_harmless(state, packets, packet)
 
-  unfold is_safe(state, packets)
   if packet.message is :chain(subject, step) {
     a_step_is_harmless(state, packets, id, packet, subject, none)
   }
@@ -156,11 +154,12 @@ proof fn stepping_is_safe(
   if not was.nodes[id].is_serving() {
     // A node that's rebuilding only notes who sent the step.
     ignoring_changes_nothing(was, now, id)
+
+    // What it notes can only make more packets dead.
     ignoring_is_safe(was, now, packets)
     return
   }
 
-  prove was.was_submitted(subject) by { unfold is_safe(was, packets) }
   following_moves_one(was, now, id, subject, step)
   if now.stage(id, subject) == was.stage(id, subject) {
     ignoring_is_safe(was, now, packets)

@@ -155,8 +155,8 @@ proof fn settling_is_safe(
     is_move(here, step, was.stage_at(here, subject), now.stage_at(here, subject))
   claim is_safe(now, packets) and keeps_acceptances(was, now)
 
-  unfold is_safe(was, packets)
   prove is_honest(was, packets[position])
+
   gaps_stay_real(was, now)
   prove is_fenced(now)
   prove keeps_acceptances(was, now)
@@ -181,6 +181,8 @@ proof fn settling_is_safe(
   }
 
   prove every packet in packets { is_honest(now, packet) }
+
+  // The step vouches for nothing new, so neither does the stage that it leads to.
   prove every index: Index {
     if vouches_for(packets[position], subject, index) { has_passed(was, packets, subject, index) }
   }

@@ -19,18 +19,12 @@ spec fn is_held_up(state: State, end: NodeId, middle: NodeId) -> Bool {
 proof fn gaps_stay_real(was: State, now: State) {
   require has_real_gaps(was), keeps_rebuilds(was, now)
   claim has_real_gaps(now)
-
-  unfold has_real_gaps(was)
-  prove every end: NodeId, middle: NodeId {
-    is_held_up(now, end, middle) == is_held_up(was, end, middle)
-  }
 }
 
 proof fn a_crash_keeps_gaps_real(was: State, now: State, victim: NodeId) {
   require has_real_gaps(was), is_fenced(was), is_crash(was, now, victim)
   claim has_real_gaps(now)
 
-  unfold has_real_gaps(was)
   prove every end: NodeId, middle: NodeId {
     if middle != victim and is_held_up(was, end, middle) { is_held_up(now, end, middle) }
   }
@@ -41,9 +35,6 @@ proof fn an_answer_keeps_gaps_real(was: State, now: State, packet: Packet, answe
   require packet.message is :answer(_, brought) and identical(brought, answer)
   require is_restoring(was, now, packet.from, packet.to, answer)
   claim has_real_gaps(now)
-
-  unfold has_real_gaps(was)
-  prove not was.is_serving(packet.to)
 
   // The end ignores the household node's past lives, and its present life hasn't answered yet.
   prove every end: NodeId, middle: NodeId {
@@ -71,14 +62,6 @@ pub proof fn a_loss_leaves_no_index_whole(
     other.index == index and state.layout.has(other) and not state.nodes[other].is_serving()
   }
 
-  unfold is_safe(state, packets)
-  unfold has_real_gaps(state)
+  // The lost node is in the household index, and holds up a neighbor in each of the other two.
   prove state.has_gap(id, :case) and state.has_gap(id, :appointment) and not state.is_serving(id)
-  prove any other: NodeId {
-    other.index == index and state.layout.has(other) and not state.is_serving(other)
-  }
-
-  prove every other: NodeId {
-    if state.layout.has(other) { state.is_serving(other) == state.nodes[other].is_serving() }
-  }
 }

@@ -80,8 +80,6 @@ pub spec fn has_made_headway(
 proof fn moving_keeps_the_way_clear(was: State, now: State, here: Index, subject: Application) {
   require moves_only(was, now, here, subject), was.has_clear_way(subject)
   claim now.has_clear_way(subject) and now.has_clash(subject) == was.has_clash(subject)
-
-  prove every clash: Clash { now.is_clash(subject, clash) == was.is_clash(subject, clash) }
 }
 
 proof fn a_clash_keeps_it_from_clearing(
@@ -94,7 +92,6 @@ proof fn a_clash_keeps_it_from_clearing(
   claim if state.has_clash(subject) { not is_firm(state.stage_at(here, subject)) }
 
   id = state.home(here, subject)
-  prove state.stage(id, subject) == state.nodes[id].stage(subject)
   prove every clash: Clash {
     if state.is_clash(subject, clash) { not is_firm(state.stage(id, subject)) }
   } by {
@@ -139,7 +136,6 @@ proof fn a_due_step_makes_headway(
   prove every other: Application { was.stage(id, other) == was.nodes[id].stage(other) }
   prove now.stage(id, subject) == now.nodes[id].stage(subject)
   prove now.nodes[id].life() == now.known_life(id, id)
-  prove now.known_life(id, id) == now.life(id) by { unfold is_safe(now, packets) }
   prove every index: Index {
     index == here or now.stage_at(index, subject) == was.stage_at(index, subject)
   }
@@ -150,7 +146,6 @@ proof fn a_due_step_makes_headway(
       and packet.message is :chain(_, next) {
     prove is_due(now, packet.to.index, subject, next)
     prove hops_from(packet.to.index, next) < hops_from(here, step)
-    prove is_leading(now, packet, subject, hops_from(here, step) - 1)
   }
 }
 
@@ -172,7 +167,7 @@ pub proof fn submitting_makes_headway(
     has_made_headway(was, now, application, reaction.packet, reaction.verdict, 4)
   }
 
-  prove keeps_lives(was, now) by { unfold is_safe(was, packets) }
+  prove keeps_lives(was, now)
   if was.has_clear_way(application) and was.is_absent_from(0, application) {
     a_due_step_makes_headway(was, now, packets, :case, application, :reserve, reaction)
   }
@@ -199,7 +194,6 @@ pub proof fn delivering_makes_headway(
 
   claim has_made_headway(was, now, application, reaction.packet, reaction.verdict, hops - 1)
 
-  unfold is_leading(was, packet, application, hops)
   prove is_fenced(was) and is_honest(was, packet)
   prove was.nodes[id].roster.life(packet.from) == was.known_life(id, packet.from)
   prove keeps_lives(was, now)
@@ -233,9 +227,7 @@ pub proof fn a_leftover_is_reserved(
 
   id = state.home(here, application)
   a_clash_keeps_it_from_clearing(state, packets, here, application)
-  prove is_fenced(state) and is_placed(state, application)
   prove state.is_serving(id) and node.life() == state.known_life(id, id)
-  prove node.stage(application) == state.stage(id, application)
 }
 
 pub proof fn a_quiet_cluster_has_a_clear_way(state: State, application: Application) {

@@ -14,13 +14,7 @@ pub proof fn noting_a_submission_is_safe(
   claim now.has_clear_way(subject) == was.has_clear_way(subject)
   claim now.is_absent_from(0, subject) == was.is_absent_from(0, subject)
 
-  prove every id: NodeId, application: Application {
-    now.stage(id, application) == was.stage(id, application)
-  }
-
   prove every id: NodeId, other: NodeId { now.known_life(id, other) == was.known_life(id, other) }
-  prove keeps_rebuilds(was, now)
-  prove keeps_lives(was, now) by { unfold is_safe(was, packets) }
 
   ignoring_is_safe(was, now, packets)
 }
