@@ -59,7 +59,7 @@ pub type Simulator {
 
   // A run is never given up while an index is whole.
   claim every method {
-    if (old @cluster).has_whole_index() { succeeds }
+    if @cluster.has_whole_index() { succeeds }
   }
 
 pub fn Simulator.new(layout: Layout, faults: Faults, traces_packets: Bool = false) -> Simulator {
