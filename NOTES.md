@@ -13,6 +13,7 @@
 5. Nobody is rejected unless an accepted application really has one of their unique keys.
 6. An acceptance is never taken back, and no lookup leaves it out.
 7. While one index is whole, everybody gets a verdict and every rebuild finishes.
+8. Nothing is accepted, rejected or held unless it was handed in.
 
 ## Other rules
 - Applications are numbered from 1 as they're handed in. Two with the same keys are different applications.
@@ -21,6 +22,7 @@
 - A key is any word, and is compared exactly. Only a `#` that begins a line makes a comment.
 - The whole script is checked before any of it is played.
 - A lookup says "not known yet" while its node is rebuilding, or has a cleared copy under that key.
+- A `crashed` line counts every copy that the node had. A `rebuilt` line counts only filed copies as records, and gives the rest as "in progress".
 - The office talks to nodes directly, so only packets between nodes are lost or delayed.
 - Every 20 ticks, the nodes and the office repeat whatever hasn't been answered.
 - A run stops as soon as a partition can't be rebuilt, even if the nodes that crashed were empty, since nobody can know that they were.

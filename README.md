@@ -59,20 +59,38 @@ src/node.stet and src/rebuild.stet have a node's rules, src/cluster.stet joins t
 
 ## What's proved
 
-These hold for any number of nodes, any choice of unique keys, and any series of crashes and of lost, repeated or reordered packets. The claims are in src/guarantees.stet and src/cluster.stet, and src/safety.stet has the argument.
+These hold for any number of nodes, any choice of unique keys, and any series of crashes and of lost, repeated or reordered packets. An index is *whole* while none of its nodes is rebuilding or lost. A cluster is *quiet* when every index is whole and no packet or application is in progress.
 
+**What never goes wrong** (src/guarantees.stet and src/cluster.stet, with the argument in src/safety.stet)
 - No two accepted applications share a key that's declared unique.
 - A rejected application is never accepted, and no lookup ever shows it.
+- All that a node can have of a rejected application is a reservation, and a quiet cluster has none. There, a key is taken only if an accepted application has it, and every lookup answers.
 - Nobody is rejected unless an accepted application has one of their unique keys.
+- Nothing is accepted, rejected or held unless it was handed in.
 - An acceptance is never taken back. A lookup that answers gives exactly the accepted applications with that key.
-- From the moment that a rebuild ends, the partition holds every accepted record that belongs there, and has filed no other. It may also have hidden copies of applications that are still going along their chains.
+- From the moment that a rebuild ends, the partition holds every accepted record that belongs there, and has filed no other. It may also have hidden copies of applications that are still going along their chains. In a quiet cluster it has exactly the accepted records, all filed.
+- No partition is given up while an index is whole, and only its own crash stops a node from serving.
 
-They assume that packets aren't forged or damaged, and that whatever replaces a crashed node remembers how often each node has crashed.
+**What gets done** (src/progress.stet and src/node_duties.stet)
+
+A serving node's timer sends a reminder for each reserved or cleared copy that it has. The rest is proved of one short stretch in which nothing else happens: no packet that it needs is lost, and no node crashes. It may follow any earlier faults. The first two points below need the application's three nodes to be serving, with no rival of it in progress, as in a quiet cluster.
+- A new application has its verdict after at most four deliveries. It's accepted unless an accepted application has one of its unique keys, and if it's rejected, it leaves no reservation.
+- One reminder and at most four deliveries release all that a rejected application still holds.
+- While an index is whole, one request to each neighbor rebuilds a household node. Once the household index is whole, the same rebuilds any other node.
+
+**The simulator** (src/simulator.stet, src/office.stet and src/workload.stet)
+- Every verdict in the office's list is true. When a run has settled, everybody has one, and the partitions hold exactly the applications that the list says were accepted.
+- A run doesn't stop for a lost partition while an index is whole, and `random` never stops for one, however many crashes it makes up.
+
+**Where the proofs stop.** They assume that packets aren't forged or damaged, and that whatever replaces a crashed node remembers how often each node has crashed. They cover the calls that return, so they don't rule out a panic, running out of memory or a run that never settles.
 
 ## What's only tested
 
-- That things finish: while one index is whole, everybody gets a verdict, every rebuild ends and lookups answer again.
-- That all of a rejected application's reservations are released in the end. It's proved only that a serving node releases its own when a live neighbor's rejection reaches it.
-- Reading scripts, the simulator's clock and office, and the printing of verdicts and lookups.
+- That a whole run finishes: with applications racing and packets still being lost, everybody gets a verdict, every reservation of a rejected application is released and every rebuild ends, as long as one index is whole.
+- That nobody's verdict is announced twice.
+- Reading options and scripts, the simulator's clock, the rates of lost and repeated packets, the variety of a made-up day, and how evenly keys are spread.
+- All that's printed, and the exit codes. Generated scripts are judged against the spec's rules by their output alone.
 
-Each run that finishes also checks the partitions against the verdicts that it printed, and panics if they differ or a reservation is left.
+## What's checked at run time
+
+Each run that finishes also checks the partitions against the office's list of verdicts. It panics if they differ, a reservation is left, a unique key is shared or a rejection has no grounds.
