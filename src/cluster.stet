@@ -221,6 +221,12 @@ pub fn Cluster.look_up(self, index: Index, key: Str) -> Lookup {
 
 // Whether nothing more will happen until the office does something.
 pub fn Cluster.is_quiet(self) -> Bool {
+  claim result
+    == (@packets.is_empty() and every _, node in @nodes {
+      node.is_serving()
+        and every application: Application { node.stage(application) is none | some(:filed) }
+    })
+
   // No late packet can make a reservation again, and no timer can send anything.
   claim if result {
     @packets.is_empty() and every _, node in @nodes { node.reminders().is_empty() }
