@@ -24,3 +24,7 @@ seq 20 | sed 's/.*/apply C& H& A&/' | "$PROGRAM" run --loss 99 --trace > out
 grep -qxF '20 accepted and 0 rejected.' out
 awk '/ -> / { sent++ } /[(]lost[)]$/ { lost++ }
   END { exit !(lost > 0.988 * sent && lost < 0.992 * sent) }' out
+
+# A small day on a large cluster and a bad network takes seconds, though it lasts millions of ticks.
+timeout 60 "$PROGRAM" random --nodes 10000 --loss 99 --crashes 0 > out
+test "$(grep -cE '  (accepted|rejected) #' out)" = 20
