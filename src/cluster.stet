@@ -14,11 +14,17 @@ pub type Cluster {
   pub readonly layout: Layout,
   pub readonly nodes: Map<NodeId, Node>,
   pub readonly packets: List<Packet> = [],
+  // The nodes that have work to do, so that a run spends no time on the idle ones.
+  busy: Set<NodeId> = Set(),
   roster: Roster = Roster(),  // Whoever replaces crashed nodes keeps this, and never loses it.
   crashed: ProofOnly<List<Node>> = proof_only([]),
   submitted: ProofOnly<List<Application>> = proof_only([]),
 }
   claim @state().has_every_node() and safety.is_safe(@state(), @packets)
+  claim every id: NodeId {
+    @busy.has(id) == (@nodes.get(id) is some(node) and node.is_busy())
+  }
+
   // An acceptance is never taken back.
   claim every method {
     @layout == old @layout and every application: Application {
@@ -109,7 +115,9 @@ pub fn Cluster.submit(edit self, application: Application) -> Verdict? {
   @submitted = proof_only(@submitted + [application])
   spec was = @state()
   proof safety.noting_a_submission_is_safe((old self).state(), was, @packets, application)
-  reaction = @nodes[@layout.home(:case, application)].submit(application)
+  id = @layout.home(:case, application)
+  reaction = @nodes[id].submit(application)
+  track(edit @busy, @nodes[id])
   proof safety.submitting_is_safe(was, @state(), @packets, application, reaction)
   proof safety.submitting_makes_headway(was, @state(), @packets, application, reaction)
   if reaction.packet is some(packet) { @packets.push(packet) }
@@ -142,6 +150,7 @@ pub fn Cluster.deliver(edit self, position: Size) -> Verdict? {
   arriving = @packets[position]
   spec was = @state()
   reaction = @nodes[arriving.to].receive(arriving)
+  track(edit @busy, @nodes[arriving.to])
   proof safety.delivering_is_safe(was, @state(), @packets, position, reaction)
   proof safety.delivering_helps_rebuilds(was, @state(), @packets, position, reaction)
   prove every application: Application, hops: Size {
@@ -193,7 +202,20 @@ pub fn Cluster.crash(edit self, id: NodeId) {
   @crashed = proof_only(@crashed + [@nodes[id]])
   @roster.record(id, @roster.life(id) + 1)
   @nodes[id] = Node.replacement(id, @layout, @roster)
+  track(edit @busy, @nodes[id])
   proof safety.replacing_is_safe(was, @state(), @packets, id)
+}
+
+fn track(edit busy: Set<NodeId>, node: Node) {
+  if node.is_busy() { busy.add(node.id) } else { busy.swap_remove(node.id) }
+}
+
+// The nodes whose timers are worth firing, in the layout's order.
+pub fn Cluster.busy_nodes(self) -> List<NodeId> {
+  // No node that has a reminder to send is left out.
+  claim every id, node in @nodes { result.has(id) or node.reminders().is_empty() }
+
+  @busy.keys().sorted_by(id => (Int(id.index), id.number))
 }
 
 // Whether some index would still be whole if this node crashed.
@@ -232,6 +254,6 @@ pub fn Cluster.is_quiet(self) -> Bool {
     @packets.is_empty() and every _, node in @nodes { node.reminders().is_empty() }
   }
 
-  @packets.is_empty()
-    and @nodes.all((_, node) => node.is_serving() and node.partition.unsettled.is_empty())
+  prove if not @busy.is_empty() { @nodes[@busy.key_at(0)].is_busy() }
+  @packets.is_empty() and @busy.is_empty()
 }

@@ -32,6 +32,15 @@ pub fn Node.new(id: NodeId, layout: Layout) -> Node {
 
 pub fn Node.life(self) -> Int { @roster.life(@id) }
 
+// Whether it isn't serving, or has an application in progress.
+pub fn Node.is_busy(self) -> Bool {
+  claim result
+    == (not @is_serving()
+      or any application: Application { @stage(application) is some(:reserved | :cleared) })
+
+  not @is_serving() or not @partition.unsettled.is_empty()
+}
+
 pub fn Node.look_up(self, key: Str) -> Lookup {
   if @is_serving() { @partition.look_up(key) } else { :in_doubt }
 }

@@ -122,7 +122,7 @@ fn Simulator.tick(edit self) {
   }
 
   if @now % ticks_between_reminders == 0 {
-    for id in @cluster.layout.nodes() { @cluster.fire_timer(id) }
+    for id in @cluster.busy_nodes() { @cluster.fire_timer(id) }
     undecided = @waiting.keys()
     for application in undecided {
       // Without this, the proof needs a long search.
