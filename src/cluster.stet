@@ -254,6 +254,7 @@ pub fn Cluster.is_quiet(self) -> Bool {
     @packets.is_empty() and every _, node in @nodes { node.reminders().is_empty() }
   }
 
+  // If any node is busy, this one shows that the cluster isn't quiet.
   prove if not @busy.is_empty() { @nodes[@busy.key_at(0)].is_busy() }
   @packets.is_empty() and @busy.is_empty()
 }

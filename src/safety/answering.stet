@@ -53,10 +53,7 @@ pub proof fn delivering_helps_rebuilds(
       }
   }
 
-  prove now.nodes[id].life() == now.known_life(id, id)
   prove was.nodes[id].roster.life(packet.from) == was.known_life(id, packet.from)
-
-  prove was.is_serving(id) == was.nodes[id].is_serving()
 }
 
 // A node waits only for its neighbors, and its requests count as coming from its present life.
