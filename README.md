@@ -42,7 +42,9 @@ To watch every packet, or to have a busy day made up for you:
 | `show` | Prints what every node holds |
 | `# …` | Is a comment |
 
-It exits with 1 if crashes overlap in all three indexes so that a partition can't be rebuilt, and with 2 for a bad option or script. A million applications take about 20 seconds and 1.6 GB of memory.
+It exits with 1 if crashes overlap in all three indexes so that a partition can't be rebuilt, with 2 for a bad option or script, and with 102 if memory runs out.
+
+A million applications take about 20 seconds and 1.6 GB of memory. Idle nodes don't slow a run down, but `--nodes 1000000` needs over 2 GB. At `--loss 99`, a thousand applications take about a minute.
 
 ## How it works
 
@@ -64,22 +66,22 @@ These hold for any number of nodes, any choice of unique keys, and any series of
 **What never goes wrong** (src/guarantees.stet and src/cluster.stet, with the argument in src/safety.stet)
 - No two accepted applications share a key that's declared unique.
 - A rejected application is never accepted, and no lookup ever shows it.
-- All that a node can have of a rejected application is a reservation, and a quiet cluster has none. There, a key is taken only if an accepted application has it, and every lookup answers.
+- All that a node can have of a rejected application is a reservation, which `show` may list for a while after the verdict. A quiet cluster has none. There, a key is taken only if an accepted application has it, and every lookup answers.
 - Nobody is rejected unless an accepted application has one of their unique keys.
 - Nothing is accepted, rejected or held unless it was handed in.
 - An acceptance is never taken back. A lookup that answers gives exactly the accepted applications with that key.
-- From the moment that a rebuild ends, the partition holds every accepted record that belongs there, and has filed no other. It may also have hidden copies of applications that are still going along their chains. In a quiet cluster it has exactly the accepted records, all filed.
+- From the moment that a rebuild ends, the partition holds every accepted record that belongs there, and has filed no other. For a while, some accepted records may still be hidden, so that a lookup says "not known yet". It may also have hidden copies of undecided applications, and reservations of rejected ones. In a quiet cluster it has exactly the accepted records, all filed.
 - No partition is given up while an index is whole, and only its own crash stops a node from serving.
 
 **What gets done** (src/progress.stet and src/node_duties.stet)
 
-A serving node's timer sends a reminder for each reserved or cleared copy that it has. The rest is proved of one short stretch in which nothing else happens: no packet that it needs is lost, and no node crashes. It may follow any earlier faults. The first two points below need the application's three nodes to be serving, with no rival of it in progress, as in a quiet cluster.
+A serving node's timer sends a reminder for each reserved or cleared copy that it has, and the list of timers to fire leaves out no node with a reminder to send. The rest is proved of one short stretch in which nothing else happens: no packet that it needs is lost, and no node crashes. It may follow any earlier faults. The first two points below need the application's three nodes to be serving, with no rival of it in progress, as in a quiet cluster.
 - A new application has its verdict after at most four deliveries. It's accepted unless an accepted application has one of its unique keys, and if it's rejected, it leaves no reservation.
 - One reminder and at most four deliveries release all that a rejected application still holds.
 - While an index is whole, one request to each neighbor rebuilds a household node. Once the household index is whole, the same rebuilds any other node.
 
 **The simulator** (src/simulator.stet, src/office.stet and src/workload.stet)
-- Every verdict in the office's list is true. When a run has settled, everybody has one, and the partitions hold exactly the applications that the list says were accepted.
+- Every acceptance in the office's list is real, and every rejection names an accepted application that has the same unique key. When a run has settled, everybody has one, and the partitions hold exactly the applications that the list says were accepted.
 - A run doesn't stop for a lost partition while an index is whole, and `random` never stops for one, however many crashes it makes up.
 
 **Where the proofs stop.** They assume that packets aren't forged or damaged, and that whatever replaces a crashed node remembers how often each node has crashed. They cover the calls that return, so they don't rule out a panic, running out of memory or a run that never settles.
@@ -88,6 +90,7 @@ A serving node's timer sends a reminder for each reserved or cleared copy that i
 
 - That a whole run finishes: with applications racing and packets still being lost, everybody gets a verdict, every reservation of a rejected application is released and every rebuild ends, as long as one index is whole.
 - That nobody's verdict is announced twice.
+- That the simulator fires the timers every 20 ticks, and spends no time on idle nodes.
 - Reading options and scripts, the simulator's clock, the rates of lost and repeated packets, the variety of a made-up day, and how evenly keys are spread.
 - All that's printed, and the exit codes. Generated scripts are judged against the spec's rules by their output alone.
 
