@@ -81,7 +81,7 @@ A serving node's timer sends a reminder for each reserved or cleared copy that i
 - While an index is whole, one request to each neighbor rebuilds a household node. Once the household index is whole, the same rebuilds any other node.
 
 **The simulator** (src/simulator.stet, src/office.stet and src/workload.stet)
-- Every acceptance in the office's list is real, and every rejection names an accepted application that has the same unique key. When a run has settled, everybody has one, and the partitions hold exactly the applications that the list says were accepted.
+- Every acceptance in the office's list is real, and every rejection names an accepted application that has the same unique key. When a run has settled, everybody has a verdict, and the partitions hold exactly the applications that the list says were accepted.
 - A run doesn't stop for a lost partition while an index is whole, and `random` never stops for one, however many crashes it makes up.
 
 **Where the proofs stop.** They assume that packets aren't forged or damaged, and that whatever replaces a crashed node remembers how often each node has crashed. They cover the calls that return, so they don't rule out a panic, running out of memory or a run that never settles.
