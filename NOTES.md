@@ -1,13 +1,7 @@
 # Notes
 
 ## Open questions
-- **Which keys are unique?** SPEC.md doesn't say. A household may apply more than once, so by default case numbers and appointment references are unique and household codes aren't. A run can declare any others.
-- **May the chain have a third pass?** SPEC.md names two: the record goes out and the verdict comes back. But a node that showed a record as the verdict passed could crash with the only copy of that verdict, and a rival could then win the key. So the other nodes hide a record until the case node, which hears the verdict last, tells them to publish it.
-- **How many crashes must be survived?** We take it to be any number, as long as one index is whole at every moment. Beyond that, a rebuild that could be missing records never finishes. The run then stops, even if every record in fact has a copy left, since no node can know that. The alternative is to carry on and risk a shared key.
-- **Must a partition be exact at the moment that its rebuild ends?** We take SPEC.md's "exactly" to mean what lookups show, and what's held once the cluster is quiet. Until then a rebuilt node may hold a rejected application's reservation, or hide an accepted record, and counts either as "in progress". The alternative is to announce a rebuild only once those have settled.
-- **Does `show` count as seeing an application through an index?** We take only `find` to. A late packet can renew a rejected application's reservation, and `show` lists it as `reserved` until it's released again. The alternative is for `show` to list only filed records.
 - **Should a crashed node ask for its copies at once?** It waits for the next 20-tick reminder. So crashes in all three indexes at ticks 0, 9 and 18 lose a partition, even with `--loss 0`. Asking at once would shorten that window.
-- **Should nodes remember rejections, and queue those who wait for a key?** They do neither, which keeps their rules short, but makes two kinds of run slow. A rejection by the appointment node has to get through three hops in a row, which at `--loss 99` takes about 20 million ticks. And applications that share a case number, and are each rejected further down, get the key one reminder at a time, so 16,000 of them take about 25 seconds, and twice as many take four times as long.
 - **Should `--nodes` have an upper limit?** SPEC.md gives none, so a huge number runs out of memory.
 
 ## Rules that must always hold
@@ -21,6 +15,12 @@
 8. Nothing is accepted, rejected or held unless it was handed in.
 
 ## Other rules
+- Case numbers and appointment references are unique by default, and household codes aren't, since a household may apply more than once.
+- The chain has a third pass: the other nodes hide a record until the case node, which hears the verdict last, tells them to publish it. A node that showed it sooner could crash with the only copy of the verdict, and a rival could then win the key.
+- Any number of crashes is survived while one index is whole. Beyond that a run may stop, even if no record was lost, since no node can know that.
+- In rule 4, "exactly" means what lookups show, and what's held once the cluster is quiet. Until then a rebuilt node may hold a rejected application's reservation, or hide an accepted record.
+- In rule 2, only `find` counts as seeing an application through an index. `show` lists reservations, even one that a late packet has renewed for a rejected application.
+- Nodes needn't remember rejections, or queue those who wait for a key. README.md gives the cost of the two kinds of run that this makes slow.
 - Applications are numbered from 1 as they're handed in. Two with the same keys are different applications.
 - If applications race for a key, any of them may win, and not always the first.
 - A rejection names one clash, even if there are several. After a crash, it may be printed before the acceptance that it names, and so may a lookup.

@@ -44,7 +44,11 @@ To watch every packet, or to have a busy day made up for you:
 
 It exits with 1 if crashes overlap in all three indexes so that a partition can't be rebuilt, with 2 for a bad option or script, and with 102 if memory runs out.
 
-A million applications take about 20 seconds and 1.6 GB of memory. Idle nodes don't slow a run down, but `--nodes 1000000` needs over 2 GB. At `--loss 99`, a thousand applications take about a minute.
+A million applications take about 20 seconds and 1.6 GB of memory. Idle nodes don't slow a run down, but `--nodes 1000000` needs over 2 GB.
+
+Two kinds of run are slow, because nodes neither remember rejections nor queue those who wait for a key:
+- At `--loss 99`, a thousand applications take about a minute. A rejection by the appointment node has to get through three hops in a row, which takes about 20 million ticks.
+- Applications that share a case number, and are each rejected further down, get the key one reminder at a time. So 16,000 of them take about 25 seconds, and twice as many take four times as long.
 
 ## How it works
 
