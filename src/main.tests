@@ -108,6 +108,51 @@ test "--trace prints each hop" with scenarios {
   })
 }
 
+fn run_on_one_reliable_chain(input: Str) -> CommandResult {
+  run_command("run --nodes 1 --loss 0 --repeats 0", input: input)
+}
+
+// The output of a run that finishes, with these events and no rejection.
+fn finished(events: [Str], accepted: Int) -> CommandResult {
+  CommandResult {
+    stdout: "{events.join("\n")}\n{accepted} accepted and 0 rejected.\n"
+      + "Every partition holds exactly the accepted records that belong there.\n",
+  }
+}
+
+test "crashes in all three indexes are survived if there's time to answer each" with scenarios {
+  input = "crash case/0\nwait 9\ncrash household/0\nwait 9\ncrash appointment/0\n"
+  events = [
+    "    0  crashed  case/0, losing 0 records",
+    "    5  rebuilt  case/0 with 0 records",
+    "    9  crashed  household/0, losing 0 records",
+    "   15  rebuilt  household/0 with 0 records",
+    "   18  crashed  appointment/0, losing 0 records",
+    "   21  rebuilt  appointment/0 with 0 records",
+  ]
+
+  with_tool(() => {
+    expect run_on_one_reliable_chain(input) == finished(events, accepted: 0)
+  })
+}
+
+test "a crashed node answers no lookup until its records are back, a few ticks later"
+    with scenarios {
+  input = "apply C1 H1 A1\nwait 100\ncrash appointment/0\n"
+    + "find appointment A1\nwait 10\nfind appointment A1\n"
+  events = [
+    "   14  accepted #1 (C1 H1 A1)",
+    "  100  crashed  appointment/0, losing 1 record",
+    "  100  lookup   appointment A1: not known yet, ask again",
+    "  103  rebuilt  appointment/0 with 1 record",
+    "  110  lookup   appointment A1: #1 (C1 H1 A1)",
+  ]
+
+  with_tool(() => {
+    expect run_on_one_reliable_chain(input) == finished(events, accepted: 1)
+  })
+}
+
 test "losing all three copies exits with 1" with scenarios {
   with_tool(() => {
     outcome = run_command("run", input: "crash case/0\ncrash household/1\ncrash appointment/2")
