@@ -84,6 +84,9 @@ pub fn Simulator.crash(edit self, id: NodeId) {
     if index != id.index and (old @cluster).is_whole(index) { @cluster.is_whole(index) }
   }
 
+  // Before any time passes, it has asked every node that it needs an answer from.
+  claim @now == old @now and @cluster.nodes[id].has_reminded(@cluster.packets)
+
   Observer.note(@now, :crashed(id, @cluster.nodes[id].partition.copies().size))
   @cluster.crash(id)
 }

@@ -86,6 +86,28 @@ test "what hasn't been answered is repeated every 20 ticks" {
   expect simulator.cluster.packets.map(packet => packet.message) == [:ask, :ask]
 }
 
+test "at any tick, a crash sends one request to each neighbor and nothing else" (
+  seed: Int,
+  crashes: List<(u8, Index, Bool)>,
+  spared: Index,
+) {
+  var simulator = new_simulator(Faults { seed, loss: 30, repeats: 10 })
+  for n, (pause, index, is_first) in crashes {
+    simulator.apply(form(n, n, n, n))
+    simulator.wait(pause)
+    if index == spared { continue }
+
+    (victim, earlier) =
+      (NodeId { index, number: if is_first { 0 } else { 1 } }, simulator.cluster.packets)
+    simulator.crash(victim)
+    sender_life = simulator.cluster.nodes[victim].life()
+    requests = simulator.cluster.layout.nodes()
+      .filter(id => (Int(id.index) - Int(index)).abs() == 1)
+      .map(to => Packet { from: victim, sender_life, to, message: :ask })
+    expect simulator.cluster.packets == earlier + requests
+  }
+}
+
 test "a crash counts every copy that's lost, and a rebuild is announced once" {
   faults = Faults { seed: 1, loss: 0, repeats: 50 }
   var simulator = Simulator(Layout { nodes_per_index: 1, unique: [] }, faults)

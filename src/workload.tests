@@ -51,6 +51,15 @@ test "a made-up day can crash any node, and its crashes overlap" {
   expect most_down > 2 and down.is_empty()
 }
 
+test "a made-up crash sends its requests before any time passes" (seed: Int) {
+  layout = Layout { nodes_per_index: 2, unique: [] }
+  var simulator = Simulator(layout, Faults { seed, loss: 0, repeats: 0 })
+  Workload { applications: 0, crashes: 1 }.play(seed, edit simulator)
+  asked = simulator.cluster.packets.map(packet => packet.to)
+  expect not asked.is_empty()
+  expect asked == simulator.cluster.nodes.values().flat_map(node => node.awaited.keys())
+}
+
 test "each seed makes up a day of its own" {
   days =
     List.filled_by(10, seed => play_day(seed, Workload { applications: 40, crashes: 0 }).verdicts)
