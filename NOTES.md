@@ -1,7 +1,6 @@
 # Notes
 
 ## Open questions
-- **Should a crashed node ask for its copies at once?** It waits for the next 20-tick reminder. So crashes in all three indexes at ticks 0, 9 and 18 lose a partition, even with `--loss 0`. Asking at once would shorten that window.
 - **Should `--nodes` have an upper limit?** SPEC.md gives none, so a huge number runs out of memory.
 
 ## Rules that must always hold
@@ -13,6 +12,7 @@
 6. An acceptance is never taken back, and no lookup leaves it out.
 7. While one index is whole, everybody gets a verdict and every rebuild finishes.
 8. Nothing is accepted, rejected or held unless it was handed in.
+9. A crashed node starts to rebuild at once, and serves nobody until it has every accepted record that belongs there.
 
 ## Other rules
 - Case numbers and appointment references are unique by default, and household codes aren't, since a household may apply more than once.
@@ -29,7 +29,7 @@
 - A lookup says "not known yet" while its node is rebuilding, or has a cleared copy under that key.
 - A `crashed` line counts every copy that the node had. A `rebuilt` line counts only filed copies as records, and gives the rest as "in progress".
 - The office talks to nodes directly, so only packets between nodes are lost or delayed.
-- Every 20 ticks, the nodes and the office repeat whatever hasn't been answered.
+- At every 20th tick of the run, the nodes and the office repeat whatever hasn't been answered, however lately it was sent.
 - A run stops when a node learns that it can't be rebuilt, which is some ticks after the last crash. The script goes on until then.
 - `random` delays a crash until it would leave one index whole. A script's crash happens at once.
 - `--loss` is at most 99 and `--repeats` at most 50, so that every run can finish.

@@ -14,14 +14,14 @@ Each line begins with the tick at which it happened:
        27  crashed  household/0, losing 2 records
        27  crashed  appointment/2, losing 1 record
        27  lookup   household H1: not known yet, ask again
-       32  accepted #3 (C3 H2 A3)
-       64  rejected #4 (C4 H3 A3): appointment reference A3 belongs to #3
-       65  rebuilt  household/0 with 2 records
-       84  rebuilt  appointment/2 with 1 record
-       87  lookup   household H1: #1 (C1 H1 A1), #2 (C2 H1 A2)
-       87  lookup   appointment A3: #3 (C3 H2 A3)
-       87  lookup   case C3: #3 (C3 H2 A3)
-       87  lookup   case C4: nothing
+       29  accepted #3 (C3 H2 A3)
+       43  rejected #4 (C4 H3 A3): appointment reference A3 belongs to #3
+       43  rebuilt  household/0 with 2 records
+       46  rebuilt  appointment/2 with 1 record
+       46  lookup   household H1: #1 (C1 H1 A1), #2 (C2 H1 A2)
+       46  lookup   appointment A3: #3 (C3 H2 A3)
+       46  lookup   case C3: #3 (C3 H2 A3)
+       46  lookup   case C4: nothing
     3 accepted and 1 rejected.
     Every partition holds exactly the accepted records that belong there.
 
@@ -59,7 +59,7 @@ Two kinds of run are slow, because nodes neither remember rejections nor queue t
 
 An application is accepted when its case node files it, and only filed copies are visible. If a unique key belongs to an accepted application, a rejection travels back and releases the reservations. If the key is only reserved, the newcomer waits.
 
-A crashed node asks all the nodes of the neighboring indexes for its copies. From then on they ignore whatever it sent before the crash.
+A crashed node at once asks all the nodes of the neighboring indexes for its copies. From then on they ignore whatever it sent before the crash.
 
 src/node.stet and src/rebuild.stet have a node's rules, src/cluster.stet joins the nodes, and src/simulator.stet adds time and faults.
 
@@ -86,6 +86,7 @@ A serving node's timer sends a reminder for each reserved or cleared copy that i
 
 **The simulator** (src/simulator.stet, src/office.stet and src/workload.stet)
 - Every acceptance in the office's list is real, and every rejection names an accepted application that has the same unique key. When a run has settled, everybody has a verdict, and the partitions hold exactly the applications that the list says were accepted.
+- At the tick of its crash, a node sends a request to every node that it needs an answer from.
 - A run doesn't stop for a lost partition while an index is whole, and `random` never stops for one, however many crashes it makes up.
 
 **Where the proofs stop.** They assume that packets aren't forged or damaged, and that whatever replaces a crashed node remembers how often each node has crashed. They cover the calls that return, so they don't rule out a panic, running out of memory or a run that never settles.

@@ -89,6 +89,7 @@ pub fn Simulator.crash(edit self, id: NodeId) {
 
   Observer.note(@now, :crashed(id, @cluster.nodes[id].partition.copies().size))
   @cluster.crash(id)
+  @cluster.fire_timer(id)
 }
 
 pub fn Simulator.find(self, index: Index, key: Str) {

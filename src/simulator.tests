@@ -79,11 +79,16 @@ test "packets overtake each other" {
 
 test "what hasn't been answered is repeated every 20 ticks" {
   var simulator = new_simulator(Faults { seed: 1, loss: 0, repeats: 0 })
+  start: u64 = each(0, 7, 19, 20)
+  simulator.wait(start)
   simulator.crash(NodeId { index: :case, number: 0 })
-  simulator.wait(19)
-  expect simulator.cluster.packets.is_empty()
-  simulator.wait(1)
-  expect simulator.cluster.packets.map(packet => packet.message) == [:ask, :ask]
+  for pause in [20 - start % 20, 20] {
+    for _ in 0..2 { simulator.cluster.discard(0) }  // Both requests are lost.
+    simulator.wait(pause - 1)
+    expect simulator.cluster.packets.is_empty()
+    simulator.wait(1)
+    expect simulator.cluster.packets.map(packet => packet.message) == [:ask, :ask]
+  }
 }
 
 test "at any tick, a crash sends one request to each neighbor and nothing else" (
@@ -135,7 +140,6 @@ test "a rebuild and a listing report the copies that are still in progress" {
   // The household node gets the copy back from the appointment node, where it has cleared.
   household_node = NodeId { index: :household, number: 0 }
   simulator.crash(household_node)
-  simulator.cluster.fire_timer(household_node)
   for position in 3..7 { simulator.deliver(position) }
   simulator.show()
   expect Observer.note.calls.map(call => call.args.event.describe()) == [
