@@ -153,6 +153,24 @@ test "a crashed node answers no lookup until its records are back, a few ticks l
   })
 }
 
+test "a crash doesn't count a reservation as a record" with scenarios {
+  with_tool(() => {
+    expect run_command("run --nodes 1", input: "apply C1 H1 A1\ncrash case/0").stdout
+      .starts_with("    0  crashed  case/0, losing 0 records, and 1 in progress\n")
+
+    input = "apply C1 H1 A1\nwait 100\napply C2 H2 A2\napply C3 H3 A1\n"
+      + "crash case/0\ncrash household/0\ncrash appointment/0\n"
+    expect run_on_one_reliable_chain(input) == CommandResult {
+      exit_code: 1,
+      stdout: "   14  accepted #1 (C1 H1 A1)\n"
+        + "  100  crashed  case/0, losing 1 record, and 2 in progress\n"
+        + "  100  crashed  household/0, losing 1 record\n"
+        + "  100  crashed  appointment/0, losing 1 record\n",
+      stderr: "replicas: household/0 can't be rebuilt, because all three indexes lost their copies\n",
+    }
+  })
+}
+
 test "losing all three copies exits with 1" with scenarios {
   with_tool(() => {
     outcome = run_command("run", input: "crash case/0\ncrash household/1\ncrash appointment/2")
