@@ -131,6 +131,29 @@ test "a crash counts every copy that's lost, and a rebuild is announced once" {
   ]
 }
 
+// An application arrives at each tick and some of them clash, so a crash finds copies at any stage.
+test "a crash's records are the filed copies, and the rest are in progress" (
+  seed: Int,
+  victim: Index,
+  arrivals: u8,
+) {
+  layout = Layout { nodes_per_index: 1, unique: [:appointment] }
+  var simulator = Simulator(layout, Faults { seed, loss: 10, repeats: 10 })
+  for n in 0..Int(arrivals) {
+    simulator.wait(1)
+    simulator.apply(form(n, n, n, n - n / 3))
+  }
+
+  id = NodeId { index: victim, number: 0 }
+  stages = simulator.cluster.nodes[id].partition.copies().values()
+  records = stages.count(stage => stage is :filed).with_noun("record", "records")
+  in_progress = stages.count(stage => stage is :reserved | :cleared)
+  simulator.crash(id)
+  rest = if in_progress == 0 { "" } else { ", and {in_progress} in progress" }
+  expect Observer.note.calls.last()?.args.event.describe()
+    == "crashed  {id}, losing {records}{rest}"
+}
+
 test "a rebuild and a listing report the copies that are still in progress" {
   faults = Faults { seed: 1, loss: 0, repeats: 0 }
   var simulator = Simulator(Layout { nodes_per_index: 1, unique: [] }, faults)
