@@ -1,6 +1,7 @@
 # Notes
 
 ## Open questions
+- **Should `--trace` count an answer's copies as a `rebuilt` line does?** "answer with 2 records" gives the size of the packet, so it includes copies in progress. The alternative is "answer with 1 record, and 1 in progress".
 - **Should `--nodes` have an upper limit?** SPEC.md gives none, so a huge number runs out of memory.
 
 ## Rules that must always hold
@@ -27,7 +28,7 @@
 - A key is any word, and is compared exactly. Only a `#` that begins a line makes a comment. A line ends with LF or CR LF, and not with CR alone.
 - The whole script is checked before any of it is played.
 - A lookup says "not known yet" while its node is rebuilding, or has a cleared copy under that key.
-- A `crashed` line counts every copy that the node had. A `rebuilt` line counts only filed copies as records, and gives the rest as "in progress".
+- A `crashed` or `rebuilt` line counts only the node's filed copies as records, and gives any others as "in progress". Those include an accepted application's copy that isn't published yet.
 - The office talks to nodes directly, so only packets between nodes are lost or delayed.
 - At every 20th tick of the run, the nodes and the office repeat whatever hasn't been answered, however lately it was sent.
 - A run stops when a node learns that it can't be rebuilt, which is some ticks after the last crash. The script goes on until then.

@@ -6,7 +6,7 @@ import ./partition { Copies, Lookup }
 
 pub type Event =
   | decided(Verdict)
-  | crashed(NodeId, records: Int)
+  | crashed(NodeId, Copies)
   | rebuilt(NodeId, Copies)
   | looked_up(Index, key: Text, Lookup)
   | shown(NodeId, is_serving: Bool, Copies)
@@ -20,12 +20,8 @@ pub fn Event.describe(self) -> Text {
       key = "{clash.index.key_name} {application.key(clash.index)}"
       "rejected {application}: {key} belongs to #{clash.holder.receipt}"
     }
-    :crashed(id, records) => "crashed  {id}, losing {count_records(records)}"
-    :rebuilt(id, copies) => {
-      unsettled = copies.count((_, stage) => stage is not :filed)
-      rest = if unsettled == 0 { "" } else { ", and {unsettled} in progress" }
-      "rebuilt  {id} with {count_records(copies.size - unsettled)}{rest}"
-    }
+    :crashed(id, copies) => "crashed  {id}, losing {count_copies(copies)}"
+    :rebuilt(id, copies) => "rebuilt  {id} with {count_copies(copies)}"
     :looked_up(index, key, :found(applications)) =>
       "lookup   {index.name} {key}: {listing(by_receipt(applications).map(found => "{found}"))}"
     :looked_up(index, key, :in_doubt) => "lookup   {index.name} {key}: not known yet, ask again"
@@ -52,6 +48,12 @@ fn describe_message(message: Message) -> Text {
     :answer(_, some(copies)) => "answer with {count_records(copies.size)}"
     :answer(_, none) => "answer that its own copies are gone"
   }
+}
+
+fn count_copies(copies: Copies) -> Text {
+  unsettled = copies.count((_, stage) => stage is not :filed)
+  rest = if unsettled == 0 { "" } else { ", and {unsettled} in progress" }
+  "{count_records(copies.size - unsettled)}{rest}"
 }
 
 fn count_records(count: Int) -> Text { count.with_noun("record", "records") }

@@ -87,7 +87,7 @@ pub fn Simulator.crash(edit self, id: NodeId) {
   // Before any time passes, it has asked every node that it needs an answer from.
   claim @now == old @now and @cluster.nodes[id].has_reminded(@cluster.packets)
 
-  Observer.note(@now, :crashed(id, @cluster.nodes[id].partition.copies().size))
+  Observer.note(@now, :crashed(id, @cluster.nodes[id].partition.copies()))
   @cluster.crash(id)
   @cluster.fire_timer(id)
 }

@@ -125,7 +125,7 @@ test "a crash counts every copy that's lost, and a rebuild is announced once" {
   simulator.settle()
   expect Observer.note.calls.map(call => call.args.event.describe()) == [
     "accepted #1 (C1 H1 A1)",
-    "crashed  case/0, losing 2 records",
+    "crashed  case/0, losing 1 record, and 1 in progress",
     "rebuilt  case/0 with 1 record",
     "accepted #2 (C2 H2 A2)",
   ]
@@ -166,7 +166,7 @@ test "a rebuild and a listing report the copies that are still in progress" {
   for position in 3..7 { simulator.deliver(position) }
   simulator.show()
   expect Observer.note.calls.map(call => call.args.event.describe()) == [
-    "crashed  household/0, losing 1 record",
+    "crashed  household/0, losing 0 records, and 1 in progress",
     "rebuilt  household/0 with 0 records, and 1 in progress",
     "node     case/0: #1 (C1 H1 A1) reserved",
     "node     household/0: #1 (C1 H1 A1) cleared",
