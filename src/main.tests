@@ -199,6 +199,27 @@ test "bad input exits with 2 before anything is played" with scenarios {
   })
 }
 
+test "a script with a control character is refused whole" with scenarios {
+  (input, line) = each(
+    ("# morning\rapply C1 H1 A1\r", 1),
+    ("apply C1 H1 A1\n\napply C2 H2 A1\u{1}\nfile C3\n", 3),
+    ("apply C1 H1 A1\n# a note\u{9b}\n", 2),
+  )
+
+  stderr = "replicas: line {line}: there's a control character, other than a tab, LF or CR LF\n"
+  with_tool(() => {
+    expect run_command("run", input: input) == CommandResult { exit_code: 2, stderr }
+  })
+}
+
+test "a script may have tabs and CR LF" with scenarios {
+  input = "# morning\r\napply\tC1\tH1\tA1\r\nsettle\r\nfind case C1"
+  events = ["   14  accepted #1 (C1 H1 A1)", "   17  lookup   case C1: #1 (C1 H1 A1)"]
+  with_tool(() => {
+    expect run_command("run", input: input) == finished(events, accepted: 1)
+  })
+}
+
 // Keys are compared exactly, so two of these differ only in their case.
 const few_keys: List<Text> = ["k", "K", "k#"]
 
