@@ -46,3 +46,63 @@ test "a key is any word, and only a # that begins a line makes a comment" {
 
   expect problem_in("show # everything") == :extra_words
 }
+
+fn char_of(code: Int) -> Char { Char.of(u32(code)) else panic("it isn't a character") }
+
+fn is_control(code: Int) -> Bool { code is 0..=0x1F | 0x7F..=0x9F and code is not 0x09 | 0x0A }
+
+type Outcome = commands(Int) | control_at(line: Int) | mistake_at(line: Int)
+
+fn outcome_of(text: Str) -> Outcome {
+  commands = parse(text, two_each) catch e {
+    is_about_control = "{e.problem.message}".contains("control character")
+    return if is_about_control { :control_at(e.number) } else { :mistake_at(e.number) }
+  }
+
+  :commands(commands.size)
+}
+
+test "just the control characters are refused as such, wherever they are" {
+  for code in 0..=0x17F {
+    c = char_of(code)
+    for line in ["{c}", "{c} \n", "{c}show", "show{c}", "# a{c}b", "find case C{c}1", "{c}\r\n"] {
+      expect (outcome_of("show\n{line}") == :control_at(2)) == is_control(code)
+    }
+  }
+}
+
+table LineKind | text: Str {
+  empty        | ""
+  blank        | " \t"
+  comment      | "# apply C1 H1 A1"
+  command      | "apply\tC1 H1 A1"
+  mistake      | "apply C1"
+}
+
+type Control = Int where 0 <= it <= 0x9F and is_control(it)
+
+// A stray character goes in at some offset, which wraps around.
+data DrawnLine { kind: LineKind, stray: (Control, u8)?, ends_with_cr_lf: Bool }
+
+test "a script is refused at its first bad line, or else has all its commands" (
+  lines: List<DrawnLine>,
+) {
+  var text = "", commands = 0, refusal: Outcome? = none
+  for position, line in lines {
+    var written = "{line.kind.text}{if line.ends_with_cr_lf { "\r" } else { "" }}"
+    if line.stray is some((code, offset)) {
+      written.insert(Int(offset) % (written.size + 1), "{char_of(code)}")
+    }
+
+    text.add("{written}\n")
+    if line.kind is :command { commands += 1 }
+    if refusal is not none { continue }
+    if written.trim_suffix("\r") != line.kind.text {
+      refusal = :control_at(position + 1)
+    } else if line.kind is :mistake {
+      refusal = :mistake_at(position + 1)
+    }
+  }
+
+  expect outcome_of(text) == (refusal else :commands(commands))
+}
