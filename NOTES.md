@@ -3,6 +3,7 @@
 ## Open questions
 - **Should `--trace` count an answer's copies as a `rebuilt` line does?** "answer with 2 records" gives the size of the packet, so it includes copies in progress. The alternative is "answer with 1 record, and 1 in progress".
 - **Should `--nodes` have an upper limit?** SPEC.md gives none, so a huge number runs out of memory.
+- **Should a script be refused for an invisible character that isn't a control character?** It isn't now. So a zero-width space (U+200B) still makes a key a different one, and a line separator (U+2028) doesn't end a comment.
 
 ## Rules that must always hold
 1. No two accepted applications share a key that's declared unique.
@@ -14,6 +15,7 @@
 7. While one index is whole, everybody gets a verdict and every rebuild finishes.
 8. Nothing is accepted, rejected or held unless it was handed in.
 9. A crashed node starts to rebuild at once, and serves nobody until it has every accepted record that belongs there.
+10. A script is either refused whole or has every command played, unless a partition is lost.
 
 ## Other rules
 - Case numbers and appointment references are unique by default, and household codes aren't, since a household may apply more than once.
@@ -25,8 +27,8 @@
 - Applications are numbered from 1 as they're handed in. Two with the same keys are different applications.
 - If applications race for a key, any of them may win, and not always the first.
 - A rejection names one clash, even if there are several. After a crash, it may be printed before the acceptance that it names, and so may a lookup.
-- A key is any word, and is compared exactly. Only a `#` that begins a line makes a comment. A line ends with LF or CR LF, and not with CR alone.
-- The whole script is checked before any of it is played.
+- A key is any word, and is compared exactly. Only a `#` that begins a line makes a comment.
+- A bad script prints nothing on standard output. Only its first bad line is named, counting by LF, and a control character comes before any other mistake in that line. A script that isn't UTF-8 is refused as that, with no line.
 - A lookup says "not known yet" while its node is rebuilding, or has a cleared copy under that key.
 - A `crashed` or `rebuilt` line counts only the node's filed copies as records, and gives any others as "in progress". Those include an accepted application's copy that isn't published yet.
 - The office talks to nodes directly, so only packets between nodes are lost or delayed.

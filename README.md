@@ -42,7 +42,9 @@ To watch every packet, or to have a busy day made up for you:
 | `show` | Prints what every node holds |
 | `# …` | Is a comment |
 
-It exits with 1 if crashes overlap in all three indexes so that a partition can't be rebuilt, with 2 for a bad option or script, and with 102 if memory runs out.
+A script is refused if it has a control character (U+0000 to U+001F, or U+007F to U+009F), even in a comment or a blank line. The exceptions are a tab, an LF, and a CR just before an LF.
+
+The program exits with 1 if crashes overlap in all three indexes so that a partition can't be rebuilt, with 2 for a bad option or script, and with 102 if memory runs out.
 
 A million applications take about 20 seconds and 1.6 GB of memory. Idle nodes don't slow a run down, but `--nodes 1000000` needs over 2 GB.
 

@@ -12,6 +12,7 @@ pub type Command =
   | show
 
 pub table Problem | message: LogLine {
+  has_control     | "there's a control character, other than a tab, LF or CR LF"
   unknown_command | "expected apply, crash, find, wait, settle or show"
   bad_apply       | "expected apply CASE HOUSEHOLD APPOINTMENT"
   bad_crash       | "expected crash INDEX/NUMBER"
@@ -27,6 +28,11 @@ pub data InvalidLine { number: Int, problem: Problem }
 pub fn parse(text: Str, layout: Layout) -> List<Command> {
   var commands = List<Command>(), next_receipt = 1
   for position, line in text.lines() {
+    // A line comes without its LF or CR LF, so any CR that's left in it is a stray one.
+    if line.split('\t').any(piece => piece.has_controls()) {
+      fail InvalidLine { number: position + 1, problem: :has_control }
+    }
+
     if line.is_blank() or line.trim_start().starts_with("#") { continue }
     command = parse_command(line.words().list(), layout, next_receipt) catch problem {
       fail InvalidLine { number: position + 1, problem }
