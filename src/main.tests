@@ -220,6 +220,19 @@ test "a script may have tabs and CR LF" with scenarios {
   })
 }
 
+const nodes_refusal = CommandResult {
+  exit_code: 2,
+  stderr: "replicas: --nodes: must be from 1 to 1,000,000 (see --help)\n",
+}
+
+test "--nodes is refused with its range, unless it's a number in that range" with scenarios {
+  value =
+    each("0", "-1", "1000001", "300000000", "99999999999999999999", "1e6", "1,000", "2.5", "x", "")
+  with_tool(() => {
+    expect run_command("{each("random", "run")} --nodes={value}") == nodes_refusal
+  })
+}
+
 // Keys are compared exactly, so two of these differ only in their case.
 const few_keys: List<Text> = ["k", "K", "k#"]
 
