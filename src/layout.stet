@@ -24,6 +24,9 @@ pub fn Layout.nodes_of(self, index: Index) -> List<NodeId> {
 pub fn Layout.nodes(self) -> List<NodeId> {
   claim every id: NodeId { result.has(id) == @has(id) }
 
+  // A cluster sets all of these up before it does anything, so they have to fit in memory.
+  claim result.size <= 3_000_000
+
   @nodes_of(:case) + @nodes_of(:household) + @nodes_of(:appointment)
 }
 
