@@ -2,7 +2,6 @@
 
 ## Open questions
 - **Should `--trace` count an answer's copies as a `rebuilt` line does?** "answer with 2 records" gives the size of the packet, so it includes copies in progress. The alternative is "answer with 1 record, and 1 in progress".
-- **Should `--nodes` have an upper limit?** SPEC.md gives none, so a huge number runs out of memory.
 - **Should a script be refused for an invisible character that isn't a control character?** It isn't now. So a zero-width space (U+200B) still makes a key a different one, and a line separator (U+2028) doesn't end a comment.
 
 ## Rules that must always hold

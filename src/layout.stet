@@ -2,7 +2,7 @@
 import fnv
 import ./application { Application, Index }
 
-pub type NodeCount = Int where it >= 1, "must be at least 1"
+pub type NodeCount = Int where 1 <= it <= 1_000_000, "must be from 1 to 1,000,000"
 
 // A node keeps one partition of one index. They're numbered from 0 in each index.
 pub data NodeId { index: Index, number: Int }

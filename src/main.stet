@@ -74,8 +74,17 @@ fn read_script(path: Path?) -> Text {
   input.read_all().into_text() else fail io.Error { path: name, reason: :not_utf8 }
 }
 
+// cli gives NodeCount's range only for a value that it can read as an Int.
+fn with_node_range(take error: cli.Error) -> cli.Error {
+  if error.name.unquoted() != "--nodes" or error.reason is not (:bad_number | :invalid) {
+    return error
+  }
+
+  cli.invalid("replicas", "--nodes: must be from 1 to 1,000,000")
+}
+
 fn main() -> u8 {
-  options = cli.read<Options>("replicas") catch e { return cli.report(e) }
+  options = cli.read<Options>("replicas") catch e { return cli.report(with_node_range(e)) }
   run(options) catch e {
     return match e {
       PartitionLost(lost) => io.report(

@@ -28,3 +28,8 @@ awk '/ -> / { sent++ } /[(]lost[)]$/ { lost++ }
 # A small day on a large cluster and a bad network takes seconds, though it lasts millions of ticks.
 timeout 60 "$PROGRAM" random --nodes 10000 --loss 99 --crashes 0 > out
 test "$(grep -cE '  (accepted|rejected) #' out)" = 20
+
+# The largest cluster that's allowed gets through a day with crashes.
+"$PROGRAM" random --nodes 1000000 > out
+test "$(grep -cE '  (accepted|rejected) #' out)" = 20
+test "$(grep -c '  rebuilt ' out)" = 2
