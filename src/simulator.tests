@@ -96,6 +96,7 @@ test "at any tick, a crash sends one request to each neighbor and nothing else" 
   crashes: List<(u8, Index, Bool)>,
   spared: Index,
 ) {
+  set_time_limit(120s)  // A long list of pauses adds up to many ticks.
   var simulator = new_simulator(Faults { seed, loss: 30, repeats: 10 })
   for n, (pause, index, is_first) in crashes {
     simulator.apply(form(n, n, n, n))
