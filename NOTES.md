@@ -1,20 +1,20 @@
 # Notes
 
 ## Open questions
-- **Should `--trace` count an answer's copies as a `rebuilt` line does?** "answer with 2 records" gives the size of the packet, so it includes copies in progress. The alternative is "answer with 1 record, and 1 in progress".
-- **Should a script be refused for an invisible character that isn't a control character?** It isn't now. So a zero-width space (U+200B) still makes a key a different one, and a line separator (U+2028) doesn't end a comment.
+- **Should `--no-ticks` keep the indent of a traced packet's line?** It doesn't, since those spaces are next to the tick too. The alternative is to begin such a line with two spaces.
 
 ## Rules that must always hold
-1. No two accepted applications share a key that's declared unique.
-2. A rejected application is never visible through any index.
-3. A rejected application's reservations are released.
-4. A rebuilt partition holds exactly the accepted records that belong there.
-5. Nobody is rejected unless an accepted application really has one of their unique keys.
-6. An acceptance is never taken back, and no lookup leaves it out.
-7. While one index is whole, everybody gets a verdict and every rebuild finishes.
+1. A key that's declared unique has one holder at a time. Its next holder is never shown or announced as accepted before the last one's `withdrew` line.
+2. A rejection is final. A rejected application is never accepted or visible through any index, even if the one that it clashed with is withdrawn.
+3. A rejected application's reservations are released, even then.
+4. A rebuilt partition holds exactly the accepted records that belong there, apart from those that are withdrawn.
+5. Nobody is rejected unless an accepted application really had one of their unique keys, and no `withdraw` line for it came before they were handed in.
+6. An acceptance stands, and no lookup leaves it out, until its withdrawal is asked for.
+7. While one index is whole, everybody gets a verdict, and every withdrawal and every rebuild finishes.
 8. Nothing is accepted, rejected or held unless it was handed in.
 9. A crashed node starts to rebuild at once, and serves nobody until it has every accepted record that belongs there.
 10. A script is either refused whole or has every command played, unless a partition is lost.
+11. A withdrawn application never comes back, whatever crashes or late packets follow.
 
 ## Other rules
 - Case numbers and appointment references are unique by default, and household codes aren't, since a household may apply more than once.
@@ -27,11 +27,19 @@
 - If applications race for a key, any of them may win, and not always the first.
 - A rejection names one clash, even if there are several. After a crash, it may be printed before the acceptance that it names, and so may a lookup.
 - A key is any word, and is compared exactly. Only a `#` that begins a line makes a comment.
+- An invisible character that isn't a control character is allowed. So a zero-width space (U+200B) makes a key a different one, and a line separator (U+2028) doesn't end a comment.
+- `withdraw` takes the number of an earlier `apply` just as the output writes it, so `3`, `#03` and `#+3` are bad lines.
 - A bad script prints nothing on standard output. Only its first bad line is named, counting by LF, and a control character comes before any other mistake in that line. A script that isn't UTF-8 is refused as that, with no line.
-- A lookup says "not known yet" while its node is rebuilding, or has a cleared copy under that key.
-- A `crashed` or `rebuilt` line counts only the node's filed copies as records, and gives any others as "in progress". Those include an accepted application's copy that isn't published yet.
+- A request to withdraw an application that has no verdict stays at the office until it has one. Only the first request for an application counts, even if that one is ignored.
+- An application that's handed in after a `withdraw` line, and shares a unique key with the one being withdrawn, waits at the office until that request is done or ignored. No node lists it meanwhile.
+- An application that reached the nodes before a `withdraw` line never gets a unique key of the one that's withdrawn. It's rejected, perhaps after the `withdrew` line.
+- A lookup says "not known yet" while its node is rebuilding, or has a cleared copy under that key. It leaves out a copy that's `leaving`, which a crash can make visible again until the `withdrew` line.
+- A `crashed` or `rebuilt` line counts only the node's filed copies as records, and gives any others as "in progress". Those include an accepted application's copy that isn't published yet, and one that's `leaving`.
+- Nodes keep a note of each withdrawn application for good. `show`, `crashed` and `rebuilt` leave the notes out.
+- A traced answer gives the size of its packet, so its "records" include copies in progress and notes.
 - The office talks to nodes directly, so only packets between nodes are lost or delayed.
 - At every 20th tick of the run, the nodes and the office repeat whatever hasn't been answered, however lately it was sent.
 - A run stops when a node learns that it can't be rebuilt, which is some ticks after the last crash. The script goes on until then.
 - `random` delays a crash until it would leave one index whole. A script's crash happens at once.
+- `random` asks for every other withdrawal as it hands the application in. It asks for the rest later in the day, once they have their verdicts and are 100 ticks old, and pauses for that if it has to. It may pick one that's rejected.
 - `--loss` is at most 99 and `--repeats` at most 50, so that every run can finish.
