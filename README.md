@@ -30,7 +30,7 @@ To watch every packet, or to have a busy day made up for you:
     echo 'apply C1 H1 A1' | tmp/main run --trace
     tmp/main random --applications 1000 --crashes 20 --loss 30 --seed 7
 
-`--nodes N` sets the number of nodes in each index, from 1 to 1,000,000. Case numbers and appointment references are unique, unless you name other indexes with `--unique`. `--help` has the rest.
+`--nodes N` sets the number of nodes in each index, from 1 to 1,000,000. Case numbers and appointment references are unique, unless you name other indexes with `--unique`. `--no-ticks` leaves out the ticks, so that you can compare runs with different seeds or losses. `--help` has the rest.
 
 | A script's line | What it does |
 |-|-|

@@ -17,6 +17,7 @@ data Options {
   loss: LossPercent = 10,       // how many packets are lost
   repeats: RepeatPercent = 5,   // how many packets arrive again
   trace: Bool,                  // print every packet
+  no_ticks: Bool,               // leave out each line's tick, to compare runs
   command: Command,
 }
 
@@ -31,11 +32,15 @@ Options is cli.Cli {
   command as "COMMAND"
 }
 
-type Printer {}
+type Printer { shows_ticks: Bool }
 
 Printer is Observer {
   fn note(self, tick: i128, event: Event) {
-    Console.print("{"{tick}".pad_start(5)}  {event.describe()}")
+    if @shows_ticks {
+      Console.print("{"{tick}".pad_start(5)}  {event.describe()}")
+    } else {
+      Console.print(event.describe().trim_start())
+    }
   }
 }
 
@@ -51,7 +56,7 @@ fn run(options: Options) {
 
   faults = Faults { seed: options.seed, loss: options.loss, repeats: options.repeats }
   var simulator = Simulator(layout, faults, traces_packets: options.trace)
-  with Observer = Printer {} {
+  with Observer = Printer { shows_ticks: not options.no_ticks } {
     match options.command {
       :run(file) => script.play(script.parse(read_script(file?.path()), layout), edit simulator)
       :random(workload) => workload.play(options.seed, edit simulator)

@@ -108,6 +108,17 @@ test "--trace prints each hop" with scenarios {
   })
 }
 
+test "--no-ticks leaves out each tick and the spaces around it, and nothing else" with scenarios {
+  command = each("run morning.txt", "run morning.txt --trace", "random")
+  with_tool(() => {
+    with_ticks = run_command(command).stdout
+    events = events_in(with_ticks).map(line => "{(line.cut(' ').1 else "").trim_start()}")
+    lines = run_command("{command} --no-ticks").stdout.lines()
+    expect lines.map(line => "{line}")
+      == events + with_ticks.lines().last_items(2).map(line => "{line}")
+  })
+}
+
 fn run_on_one_reliable_chain(input: Str) -> CommandResult {
   run_command("run --nodes 1 --loss 0 --repeats 0", input: input)
 }
