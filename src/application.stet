@@ -47,11 +47,12 @@ pub Application is Shown {
 // The reason for a rejection: `holder` was accepted with the same key in `index`.
 pub data Clash { index: Index, holder: Application }
 
-pub type Verdict = accepted(Application) | rejected(Application, Clash)
+// What a case node tells the office. Only an accepted application can go on to be withdrawn.
+pub type Verdict = accepted(Application) | rejected(Application, Clash) | withdrawn(Application)
 
 pub fn Verdict.application(self) -> read Application {
   match self {
-    :accepted(application) | :rejected(application, _) => application
+    :accepted(application) | :rejected(application, _) | :withdrawn(application) => application
   }
 }
 

@@ -19,6 +19,7 @@ pub type Cluster {
   roster: Roster = Roster(),  // Whoever replaces crashed nodes keeps this, and never loses it.
   crashed: ProofOnly<List<Node>> = proof_only([]),
   submitted: ProofOnly<List<Application>> = proof_only([]),
+  recalled: ProofOnly<List<Application>> = proof_only([]),
 }
   claim @state().has_every_node() and safety.is_safe(@state(), @packets)
   claim every id: NodeId {
@@ -53,6 +54,7 @@ spec fn Cluster.state(self) -> safety.State {
     roster: @roster,
     crashed: @crashed,
     submitted: @submitted,
+    recalled: @recalled,
   }
 }
 
@@ -62,6 +64,15 @@ pub spec fn Cluster.is_accepted(self, application: Application) -> Bool {
 
 pub spec fn Cluster.was_submitted(self, application: Application) -> Bool {
   @state().was_submitted(application)
+}
+
+pub spec fn Cluster.is_withdrawn(self, application: Application) -> Bool {
+  @state().is_withdrawn(application)
+}
+
+// The office has asked the nodes to withdraw it, whether or not they've finished.
+pub spec fn Cluster.was_recalled(self, application: Application) -> Bool {
+  @state().was_recalled(application)
 }
 
 pub spec fn Cluster.is_serving(self, id: NodeId) -> Bool {
@@ -87,6 +98,7 @@ pub spec fn Cluster.is_true(self, verdict: Verdict) -> Bool {
       and clash.holder != application
       and @layout.unique.has(clash.index)
       and clash.holder.key(clash.index) == application.key(clash.index)
+    :withdrawn(application) => @is_withdrawn(application)
   }
 }
 
@@ -120,6 +132,17 @@ pub fn Cluster.submit(edit self, application: Application) -> Verdict? {
   track(edit @busy, @nodes[id])
   proof safety.submitting_is_safe(was, @state(), @packets, application, reaction)
   proof safety.submitting_makes_headway(was, @state(), @packets, application, reaction)
+  if reaction.packet is some(packet) { @packets.push(packet) }
+  reaction.verdict
+}
+
+pub fn Cluster.withdraw(edit self, application: Application) -> Verdict? {
+  proved require @is_accepted(application)
+
+  @recalled = proof_only(@recalled + [application])
+  id = @layout.home(:case, application)
+  reaction = @nodes[id].request_withdrawal(application)
+  track(edit @busy, @nodes[id])
   if reaction.packet is some(packet) { @packets.push(packet) }
   reaction.verdict
 }
@@ -245,8 +268,9 @@ pub fn Cluster.look_up(self, index: Index, key: Str) -> Lookup {
 pub fn Cluster.is_quiet(self) -> Bool {
   claim result
     == (@packets.is_empty() and every _, node in @nodes {
-      node.is_serving()
-        and every application: Application { node.stage(application) is none | some(:filed) }
+      node.is_serving() and every application: Application {
+        node.stage(application) is none | some(:filed | :withdrawn)
+      }
     })
 
   // No late packet can make a reservation again, and no timer can send anything.

@@ -8,6 +8,8 @@ type Trial {
   submitted: Set<Application> = Set(),
   accepted: Set<Application> = Set(),  // By a verdict, or by being filed or shown anywhere.
   rejected: Set<Application> = Set(),
+  recalled: Set<Application> = Set(),  // Their withdrawal has been asked for.
+  withdrawn: Set<Application> = Set(),
 }
 
 fn Trial.record(edit self, verdict: Verdict?) {
@@ -20,12 +22,23 @@ fn Trial.record(edit self, verdict: Verdict?) {
       expect clash.holder.key(clash.index) == application.key(clash.index)
       @rejected.add(application)
     }
+    some(:withdrawn(application)) => {
+      expect @recalled.has(application)
+      @withdrawn.add(application)
+    }
   }
 }
 
 fn Trial.submit(edit self, application: Application) {
   @submitted.add(application)
   verdict = @cluster.submit(application)
+  @record(verdict)
+  @check_rules()
+}
+
+fn Trial.withdraw(edit self, application: Application) {
+  @recalled.add(application)
+  verdict = @cluster.withdraw(application)
   @record(verdict)
   @check_rules()
 }
@@ -46,7 +59,11 @@ fn Trial.check_rules(edit self) {
       key = application.key(index)
       :found(shown) = @cluster.look_up(index, key) else continue
       expect shown.all(each_shown => each_shown.key(index) == key)
-      if @accepted.has(application) { expect shown.has(application) }
+      if @accepted.has(application) and not @recalled.has(application) {
+        expect shown.has(application)
+      }
+
+      expect not shown.any(each_shown => @withdrawn.has(each_shown))
       @accepted.extend(shown)
     }
   }
@@ -54,8 +71,11 @@ fn Trial.check_rules(edit self) {
   for id, node in @cluster.nodes {
     if not node.is_serving() { continue }
     for application in @accepted {
-      is_held = node.partition.stage(application) is some(:cleared | :filed)
+      stage = node.partition.stage(application)
+      is_held = stage is some(:cleared | :filed | :leaving | :withdrawn)
       expect is_held == (@cluster.layout.home(id.index, application) == id)
+      if stage is some(:leaving | :withdrawn) { expect @recalled.has(application) }
+      if is_held and @withdrawn.has(application) { expect stage == :withdrawn }
     }
   }
 
@@ -70,6 +90,7 @@ fn Trial.check_rules(edit self) {
 fn Trial.let_network_behave(edit self) {
   for _ in 0..10 + @submitted.size {
     for application in @undecided() { @submit(application) }
+    for application in @recalled.difference(@withdrawn) { @withdraw(application) }
     for id in @cluster.layout.nodes() { @cluster.fire_timer(id) }
     @deliver_from(0)
   }
@@ -78,12 +99,13 @@ fn Trial.let_network_behave(edit self) {
 // Checks that once the network behaves, everything is decided, released, rebuilt and filed.
 fn Trial.settle(edit self) {
   @let_network_behave()
-  expect @cluster.is_quiet() and @undecided().is_empty()
+  expect @cluster.is_quiet() and @undecided().is_empty() and @withdrawn == @recalled
+  standing = @accepted.difference(@withdrawn)
   for id, node in @cluster.nodes {
     held = node.partition.copies()
     expect held.all((_, stage) => stage is :filed)
     expect Set.of(held.keys())
-      == @accepted.filter(application => @cluster.layout.home(id.index, application) == id)
+      == standing.filter(application => @cluster.layout.home(id.index, application) == id)
   }
 }
 
@@ -109,6 +131,7 @@ fn Trial.misbehave(edit self, edit rng: random.Rng, forms: [Application]) {
 type Crashes = no_crashes | sparing_an_index | reckless
 
 fn hostile_trial(edit rng: random.Rng, crashes: Crashes) -> Trial {
+  withdraws = rng.chance(0.7)
   unique_indexes = Index.all.filter(_ => rng.chance(0.7))
   layout = Layout { nodes_per_index: rng.between(1, 3), unique: unique_indexes }
   ids = layout.nodes()
@@ -116,6 +139,9 @@ fn hostile_trial(edit rng: random.Rng, crashes: Crashes) -> Trial {
   var trial = Trial { cluster: Cluster(layout) }
   for _ in 0..600 {
     trial.misbehave(edit rng, forms)
+    if withdraws and rng.chance(0.03) and rng.choice(trial.accepted.keys()) is some(accepted) {
+      trial.withdraw(copy accepted)
+    }
 
     // A rebuild is slow on this network, so crashes come less often while one is going on.
     is_whole = trial.cluster.nodes.all((_, node) => node.is_serving())
@@ -181,6 +207,42 @@ test "a rival can't take advantage of crashes at any point in the chain" {
   trial.deliver_from(delayed)
   trial.settle()
   expect trial.accepted.size == 1 and trial.rejected.size == 1
+}
+
+// The packets of the application's first trips are all still to come again.
+test "a withdrawal survives crashes at any point in the chain" {
+  var trial = one_chain()
+  ada = form(1, 1, 1, 1)
+  trial.submit(ada)
+  for position in 0..each(4, 6) { trial.deliver(position) }
+  trial.withdraw(ada)
+  for _ in 0..each(0..=4) { trial.deliver(trial.cluster.packets.size - 1) }
+
+  trial.crash(each(Index.all))
+  trial.crash(each(Index.all))
+  trial.settle()
+  expect trial.withdrawn.has(ada)
+}
+
+test "a rejection is final, though the holder is withdrawn before a late request arrives" {
+  var trial = one_chain()
+  (ada, ben) = (form(1, 1, 1, 1), each(form(2, 2, 1, 2), form(2, 2, 2, 1)))
+  trial.submit(ada)
+  trial.settle()
+  trial.submit(ben)
+  while not trial.rejected.has(ben) { trial.deliver(trial.cluster.packets.size - 1) }
+
+  delayed = trial.cluster.packets.size
+  trial.withdraw(ada)
+  trial.deliver_from(delayed)
+  expect trial.withdrawn.has(ada)
+
+  // The case node would file whatever a rebuild found cleared.
+  for position in 0..delayed { trial.deliver(position) }
+  trial.deliver_from(delayed)
+  trial.crash(each(Index.all))
+  trial.settle()
+  expect not trial.accepted.has(ben)
 }
 
 test "when every copy is gone, no node pretends that the keys are free" {

@@ -20,6 +20,7 @@ pub fn Event.describe(self) -> Text {
       key = "{clash.index.key_name} {application.key(clash.index)}"
       "rejected {application}: {key} belongs to #{clash.holder.receipt}"
     }
+    :decided(:withdrawn(application)) => "withdrew {application}"
     :crashed(id, copies) => "crashed  {id}, losing {count_copies(copies)}"
     :rebuilt(id, copies) => "rebuilt  {id} with {count_copies(copies)}"
     :looked_up(index, key, :found(applications)) =>
@@ -44,6 +45,8 @@ fn describe_message(message: Message) -> Text {
     :chain(application, :clear) => "clear #{application.receipt}"
     :chain(application, :reject(_)) => "reject #{application.receipt}"
     :chain(application, :publish) => "publish #{application.receipt}"
+    :chain(application, :withdraw) => "withdraw #{application.receipt}"
+    :chain(application, :confirm) => "confirm withdrawal of #{application.receipt}"
     :ask => "ask for copies"
     :answer(_, some(copies)) => "answer with {count_records(copies.size)}"
     :answer(_, none) => "answer that its own copies are gone"

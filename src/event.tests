@@ -19,6 +19,7 @@ test rebuilt_line {
   [:filed]                              => "rebuilt  case/2 with 1 record"
   [:filed, :filed]                      => "rebuilt  case/2 with 2 records"
   [:reserved]                           => "rebuilt  case/2 with 0 records, and 1 in progress"
+  [:leaving, :filed]                    => "rebuilt  case/2 with 1 record, and 1 in progress"
   [:cleared, :filed]                    => "rebuilt  case/2 with 1 record, and 1 in progress"
   [:reserved, :filed, :cleared, :filed] => "rebuilt  case/2 with 2 records, and 2 in progress"
 }
@@ -45,6 +46,8 @@ test describe_message {
   :chain(ben, :clear)                       => "clear #2"
   :chain(ben, :reject(Clash { index: :case, holder: ada })) => "reject #2"
   :chain(ben, :publish)                     => "publish #2"
+  :chain(ben, :withdraw)                    => "withdraw #2"
+  :chain(ben, :confirm)                     => "confirm withdrawal of #2"
   :ask                                      => "ask for copies"
   :answer(1, copies_at([:filed, :cleared])) => "answer with 2 records"
   :answer(1, copies_at([]))                 => "answer with 0 records"

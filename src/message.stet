@@ -9,6 +9,8 @@ pub type Step =
   | clear          // Going up: the last node had the key free too.
   | reject(Clash)  // Going up: it can never be accepted.
   | publish        // Going down: the case node has accepted it.
+  | withdraw       // Going down: the office has asked to withdraw it.
+  | confirm        // Going up: every node from here down has withdrawn it.
 
 pub type Message =
   | chain(Application, Step)

@@ -4,7 +4,7 @@ part node_spec, node_duties, rebuild
 import ./application { Application, Clash, Index, Verdict }
 import ./layout { Layout, NodeId }
 import ./message { Message, Packet, Step }
-import ./partition { Copies, Lookup, Partition, Stage, further }
+import ./partition { Copies, Lookup, Partition, Stage, further, was_filed }
 import ./roster { Roster }
 
 pub type Node {
@@ -35,8 +35,9 @@ pub fn Node.life(self) -> Int { @roster.life(@id) }
 // Whether it isn't serving, or has an application in progress.
 pub fn Node.is_busy(self) -> Bool {
   claim result
-    == (not @is_serving()
-      or any application: Application { @stage(application) is some(:reserved | :cleared) })
+    == (not @is_serving() or any application: Application {
+      @stage(application) is some(:reserved | :cleared | :leaving)
+    })
 
   not @is_serving() or not @partition.unsettled.is_empty()
 }
@@ -52,6 +53,15 @@ pub fn Node.submit(edit self, application: Application) -> Reaction {
   claim has_kept_chain_going(old self, application, :reserve, result)
 
   @follow(application, :reserve)
+}
+
+// The office asks this only of an accepted application, and repeats it until it's done.
+pub fn Node.request_withdrawal(edit self, application: Application) -> Reaction {
+  claim has_same_place(old self, self) and identical(@roster, old @roster)
+  claim has_taken_step(old self, self, application, :withdraw, result)
+  claim has_kept_chain_going(old self, application, :withdraw, result)
+
+  @follow(application, :withdraw)
 }
 
 pub fn Node.receive(edit self, packet: Packet) -> Reaction {
@@ -100,6 +110,8 @@ fn Node.follow(edit self, application: Application, step: Step) -> Reaction {
     :clear => @clear(application)
     :reject(clash) => @reject(application, clash)
     :publish => @publish(application)
+    :withdraw => @withdraw(application)
+    :confirm => @confirm(application)
   }
 }
 
@@ -112,7 +124,7 @@ fn Node.reserve(edit self, application: Application) -> Reaction {
   if @layout.unique.has(@id.index) and @partition.is_taken(key) {
     // A reservation is no reason to reject anyone, since it may be released. So the application
     // waits for a reminder. All chains take keys in one order, so waits can't form a cycle.
-    holder = @partition.filed_under(key).first() else return Reaction {}
+    holder = @partition.holder(key) else return Reaction {}
     return @reject(application, Clash { index: @id.index, holder })
   }
 
@@ -126,7 +138,8 @@ fn Node.clear(edit self, application: Application) -> Reaction {
   Reaction { ..@approve(application), packet: @pass_on(application) }
 }
 
-// Nothing is kept of a rejection. The holder stays for good, so a retry is rejected again.
+// Nothing is kept of a rejection. The holder or its note stays for good, so a retry is rejected
+// again.
 fn Node.reject(edit self, application: Application, clash: Clash) -> Reaction {
   if @partition.stage(application) == :reserved { @partition.release(application) }
   @send_back(application, :reject(clash), :rejected(application, clash))
@@ -137,9 +150,27 @@ fn Node.publish(edit self, application: Application) -> Reaction {
   Reaction { packet: @pass_on(application) }
 }
 
-// An application is accepted at the moment that its case node learns that it has cleared.
+// A copy that's leaving already is left to the timer, as a reservation is.
+fn Node.withdraw(edit self, application: Application) -> Reaction {
+  if @partition.stage(application) == :leaving { return Reaction {} }
+  @partition.advance(application, @stage_here(:leaving))
+  if @partition.stage(application) == :withdrawn { return @confirm(application) }
+  Reaction { packet: @pass_on(application) }
+}
+
+fn Node.confirm(edit self, application: Application) -> Reaction {
+  @partition.advance(application, :withdrawn)
+  @send_back(application, :confirm, :withdrawn(application))
+}
+
+// An application is accepted at the moment that its case node learns that it has cleared. The last
+// node has nobody to pass a withdrawal on to, so there it's done at once.
 fn Node.stage_here(self, stage: Stage) -> Stage {
-  if stage is :cleared and @id.index is :case { :filed } else { stage }
+  match (stage, @id.index) {
+    (:cleared, :case) => :filed
+    (:leaving, :appointment) => :withdrawn
+    else => stage
+  }
 }
 
 fn Node.approve(self, application: Application) -> Reaction {
@@ -158,6 +189,8 @@ fn Node.pass_on(self, application: Application) -> Packet? {
     :reserved => @along_chain(try @id.index.next(), application, :reserve)
     :cleared => @along_chain(try @id.index.previous(), application, :clear)
     :filed => @along_chain(try @id.index.next(), application, :publish)
+    :leaving => @along_chain(try @id.index.next(), application, :withdraw)
+    :withdrawn => none
   }
 }
 

@@ -87,3 +87,27 @@ test "nobody is rejected over a reservation that's later released" {
   expect finish(edit chain, slow) is some(:rejected(_, _))
   expect decide(edit chain, cy) == :accepted(cy)
 }
+
+test "a withdrawal goes down the chain, and is confirmed on the way back" {
+  var chain = new_chain()
+  ada = form(1, 1, 1, 1)
+  expect decide(edit chain, ada) == :accepted(ada)
+  var reaction = chain[0].request_withdrawal(ada)
+  expect stages(chain, ada) == [:leaving, :filed, :filed]
+  expected: List<List<Stage?>> = [
+    [:leaving, :leaving, :filed],
+    [:leaving, :leaving, :withdrawn],
+    [:leaving, :withdrawn, :withdrawn],
+    [:withdrawn, :withdrawn, :withdrawn],
+  ]
+
+  for row in expected {
+    expect reaction.verdict is none and chain[0].reminders().size == 1
+    reaction = relay(edit chain, reaction)
+    expect stages(chain, ada) == row
+  }
+
+  expect reaction == Reaction { verdict: :withdrawn(ada) }
+  expect chain[0].request_withdrawal(ada) == reaction
+  expect chain.all(node => node.reminders().is_empty())
+}

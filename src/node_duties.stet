@@ -24,6 +24,10 @@ spec fn rejects(index: Index, reaction: Reaction) -> Bool {
   reaction.packet is some(packet) and packet.message is :chain(_, :reject(_))
 }
 
+spec fn confirms(index: Index, reaction: Reaction) -> Bool {
+  if index is :case { reaction.verdict is some(:withdrawn(_)) } else { sends(reaction, :confirm) }
+}
+
 // A node may leave a request unanswered only while it, or a rival of it, is in progress there.
 spec fn has_answered_request(was: Node, application: Application, reaction: Reaction) -> Bool {
   index = was.id.index
@@ -36,7 +40,7 @@ spec fn has_answered_request(was: Node, application: Application, reaction: Reac
   }
 
   is_gone = any other: Application {
-    are_rivals(was.layout, index, application, other) and was.stage(other) == :filed
+    are_rivals(was.layout, index, application, other) and was_filed(was.stage(other))
   }
 
   (if is_free {
@@ -55,7 +59,7 @@ pub spec fn has_kept_chain_going(
   if index is not :case and reaction.verdict is not none { return false }
   match step {
     :reserve => has_answered_request(was, application, reaction)
-    :clear => if was.stage(application) is not none {
+    :clear => if was.stage(application) is not none and not has_left(was.stage(application)) {
       if index is :case {
         approves(index, reaction) and sends(reaction, :publish)
       } else {
@@ -63,7 +67,16 @@ pub spec fn has_kept_chain_going(
       }
     }
     :reject(_) => rejects(index, reaction)
-    :publish => index is :appointment or sends(reaction, :publish)
+    :publish =>
+      index is :appointment or has_left(was.stage(application)) or sends(reaction, :publish)
+    :withdraw => if was.stage(application) != :leaving {
+      if index is :appointment or was.stage(application) == :withdrawn {
+        confirms(index, reaction)
+      } else {
+        sends(reaction, :withdraw)
+      }
+    }
+    :confirm => confirms(index, reaction)
   }
 }
 
@@ -88,6 +101,10 @@ pub spec fn Node.has_reminded(self, packets: [Packet]) -> Bool {
         any packet in packets { @is_sending(packet, application, :reserve) }
       } else if @is_serving() and @stage(application) == :cleared {
         any packet in packets { @is_sending(packet, application, :clear) }
+      } else if @is_serving()
+          and @stage(application) == :leaving
+          and @id.index is not :appointment {
+        any packet in packets { @is_sending(packet, application, :withdraw) }
       } else {
         true
       }

@@ -2,7 +2,10 @@
 // a node only by these.
 part of node
 
-pub spec fn is_firm(stage: Stage?) -> Bool { stage == :cleared or stage == :filed }
+pub spec fn is_firm(stage: Stage?) -> Bool { stage == :cleared or was_filed(stage) }
+
+// Only an application whose withdrawal was asked for gets to these stages.
+pub spec fn has_left(stage: Stage?) -> Bool { stage is some(:leaving | :withdrawn) }
 
 pub spec fn are_neighbors(one: NodeId, other: NodeId) -> Bool {
   (one.index is :household) != (other.index is :household)
@@ -34,6 +37,7 @@ pub spec fn Node.is_replacement(self, roster: Roster) -> Bool {
 // The stage that a node of this index has once it has heard some news.
 pub spec fn merged(index: Index, current: Stage?, news: Stage?) -> Stage? {
   stage = news else return current
+  if stage is :leaving and index is :appointment { return :withdrawn }
   further(current, if stage is :cleared and index is :case { :filed } else { stage })
 }
 
@@ -44,7 +48,9 @@ pub spec fn is_move(index: Index, step: Step, was: Stage?, now: Stage?) -> Bool 
       or (was is none and if index is :appointment { now == :cleared } else { now == :reserved })
     :clear => if was is none { now is none } else { now == merged(index, was, :cleared) }
     :reject(_) => if was == :reserved { now is none } else { now == was }
-    :publish => now == :filed
+    :publish => now == merged(index, was, :filed)
+    :withdraw => now == if was == :leaving { was } else { merged(index, was, :leaving) }
+    :confirm => now == :withdrawn
   }
 }
 
@@ -99,7 +105,7 @@ pub spec fn is_routed(
   application: Application,
   step: Step,
 ) -> Bool {
-  direction = if step is :reserve | :publish {
+  direction = if step is :reserve | :publish | :withdraw {
     packet.from.index.next()
   } else {
     packet.from.index.previous()
@@ -112,7 +118,7 @@ pub spec fn is_routed(
 pub spec fn Node.may_reject(self, application: Application, clash: Clash, heard: Step?) -> Bool {
   heard == :reject(clash)
     or (clash.index == @id.index
-      and @stage(clash.holder) == :filed
+      and was_filed(@stage(clash.holder))
       and are_rivals(@layout, clash.index, application, clash.holder))
 }
 
@@ -123,6 +129,8 @@ pub spec fn Node.may_say(self, packet: Packet, application: Application, heard: 
     :clear => is_firm(@stage(application))
     :reject(clash) => @may_reject(application, clash, heard)
     :publish => @stage(application) == :filed
+    :withdraw => @stage(application) == :leaving
+    :confirm => @stage(application) == :withdrawn
   }
 
   subject == application
@@ -140,7 +148,9 @@ pub spec fn Node.may_react(
   (if reaction.packet is some(packet) { @may_say(packet, application, heard) })
     and match reaction.verdict {
       none => true
-      some(:accepted(subject)) => subject == application and @stage(application) == :filed
+      some(:accepted(subject)) => subject == application and was_filed(@stage(application))
+      some(:withdrawn(subject)) =>
+        subject == application and @id.index is :case and @stage(application) == :withdrawn
       some(:rejected(subject, clash)) =>
         subject == application and @may_reject(application, clash, heard)
     }

@@ -3,9 +3,11 @@ import ./application { Application, Index }
 
 // How far an application has got, as far as one node knows.
 pub type Stage =
-  | reserved  // It has its key here, and may yet clash further down the chain.
-  | cleared   // It has all its keys, and the case node may or may not have heard.
-  | filed     // It's accepted, and visible.
+  | reserved   // It has its key here, and may yet clash further down the chain.
+  | cleared    // It has all its keys, and the case node may or may not have heard.
+  | filed      // It's accepted, and visible.
+  | leaving    // It's being withdrawn, and the nodes further down may not have heard.
+  | withdrawn  // Only a note is left, so that no late packet can bring it back or let a rival in.
 
 pub type Copies = Map<Application, Stage>
 
@@ -16,15 +18,22 @@ pub type Lookup =
 pub type Partition {
   pub readonly index: Index,
   by_key: Map<Text, Copies> = Map(),
+  notes: Map<Text, Set<Application>> = Map(),  // These are apart, so that lookups don't slow down.
   pub readonly unsettled: Set<Application> = Set(),
 }
   claim every key, copies in @by_key {
-    not copies.is_empty() and every application, _ in copies { application.key(@index) == key }
+    not copies.is_empty() and every application, stage in copies {
+      application.key(@index) == key and stage is not :withdrawn and not @has_note(application)
+    }
+  }
+
+  claim every key, noted in @notes {
+    not noted.is_empty() and every application in noted { application.key(@index) == key }
   }
 
   // A node sends reminders for just these, so a reservation that was left out would stay for good.
   claim every application: Application {
-    @unsettled.has(application) == (@stage(application) is some(:reserved | :cleared))
+    @unsettled.has(application) == (@stage(application) is some(:reserved | :cleared | :leaving))
   }
 
 pub fn Partition.new(index: Index) -> Partition {
@@ -35,11 +44,19 @@ pub fn Partition.new(index: Index) -> Partition {
 }
 
 pub fn Partition.stage(self, application: Application) -> Stage? {
+  if @has_note(application) { return :withdrawn }
   (try @by_key.get(application.key(@index))).get(application)
 }
 
+fn Partition.has_note(self, application: Application) -> Bool {
+  @notes.get(application.key(@index)) is some(noted) and noted.has(application)
+}
+
+// Only an accepted application gets to these stages.
+pub spec fn was_filed(stage: Stage?) -> Bool { stage is some(:filed | :leaving | :withdrawn) }
+
 pub spec fn further(current: Stage?, news: Stage) -> Stage {
-  if current is some(stage) and (stage is :filed or news is :reserved) { stage } else { news }
+  if current is some(stage) and Int(stage) >= Int(news) { stage } else { news }
 }
 
 // A stage never goes back, since news can arrive in any order.
@@ -51,11 +68,18 @@ pub fn Partition.advance(edit self, application: Application, stage: Stage) {
   }
 
   if @stage(application) is some(current) and Int(current) >= Int(stage) { return }
+  if stage is :withdrawn {
+    @release(application)
+    @notes.get_or_insert(application.key(@index), Set()).add(application)
+    return
+  }
+
   @by_key.get_or_insert(application.key(@index), Map())[application] = stage
   if stage is :filed { @unsettled.swap_remove(application) } else { @unsettled.add(application) }
 }
 
 pub fn Partition.release(edit self, application: Application) {
+  proved require @stage(application) != :withdrawn
   claim @index == old @index
   claim @stage(application) is none
   claim every other: Application {
@@ -75,10 +99,21 @@ pub fn Partition.is_taken(self, key: Str) -> Bool {
     application.key(@index) == key and @stage(application) is not none
   }
 
-  @by_key.has(key)
+  @by_key.has(key) or @notes.has(key)
 }
 
-pub fn Partition.filed_under(self, key: Str) -> List<Application> {
+// An application with this key that the node knows was accepted, even if it's withdrawn now.
+pub fn Partition.holder(self, key: Str) -> Application? {
+  claim if result is some(holder) { holder.key(@index) == key and was_filed(@stage(holder)) }
+  claim every application: Application {
+    if application.key(@index) == key and was_filed(@stage(application)) { result is not none }
+  }
+
+  if @notes.get(key) is some(noted) { return noted.key_at(0) }
+  (try @by_key.get(key)).filter((_, stage) => stage is :filed | :leaving).keys().first()
+}
+
+fn Partition.filed_under(self, key: Str) -> List<Application> {
   claim every application: Application {
     result.has(application) == (application.key(@index) == key and @stage(application) == :filed)
   }
@@ -113,16 +148,19 @@ pub fn Partition.look_up(self, key: Str) -> Lookup {
   :found(@filed_under(key))
 }
 
+// A note isn't a copy, so these two leave the notes out.
 pub fn Partition.copies(self) -> Copies { @copies_where((_, _) => true) }
 
 pub fn Partition.copies_where(self, is_wanted: fn(Application, Stage) -> Bool) -> Copies {
   claim every application: Application {
     result.get(application)
-      == if @stage(application) is some(stage) and is_wanted(application, stage) {
-        stage
-      } else {
-        none
-      }
+      == if @stage(application) is some(stage)
+          and stage is not :withdrawn
+          and is_wanted(application, stage) {
+            stage
+          } else {
+            none
+          }
   }
 
   var wanted: Copies = Map()
@@ -131,6 +169,7 @@ pub fn Partition.copies_where(self, is_wanted: fn(Application, Stage) -> Bool) -
       wanted.get(other)
         == if not _rest.has(other.key(@index))
             and @stage(other) is some(held)
+            and held is not :withdrawn
             and is_wanted(other, held) {
               held
             } else {
@@ -156,4 +195,21 @@ pub fn Partition.copies_where(self, is_wanted: fn(Application, Stage) -> Bool) -
   }
 
   wanted
+}
+
+pub fn Partition.add_notes_where(self, edit copies: Copies, is_wanted: fn(Application) -> Bool) {
+  claim every application: Application {
+    copies.get(application)
+      == if @stage(application) == :withdrawn and is_wanted(application) {
+        :withdrawn
+      } else {
+        (old copies).get(application)
+      }
+  }
+
+  for _, noted in @notes {
+    for application in noted {
+      if is_wanted(application) { copies[application] = :withdrawn }
+    }
+  }
 }

@@ -16,7 +16,7 @@ test "old news doesn't move a stage back" {
   var partition = Partition(:case)
   ada = form(1, 1, 1, 1)
   partition.advance(ada, :filed)
-  partition.advance(ada, each(Stage.all))
+  partition.advance(ada, each(Stage.reserved, Stage.cleared, Stage.filed))
   expect partition.stage(ada) == :filed and partition.unsettled.is_empty()
 }
 
@@ -30,4 +30,19 @@ test "a key is free once its last reservation is released" {
   expect partition.copies().keys() == [ben]
   partition.release(ben)
   expect not partition.is_taken("H1") and partition.unsettled.is_empty()
+}
+
+test "a copy that's leaving is hidden, and then only a note is left, which no news changes" {
+  var partition = Partition(:household)
+  (ada, ben) = (form(1, 1, 1, 1), form(2, 2, 1, 2))
+  for application in [ada, ben] { partition.advance(application, :filed) }
+  partition.advance(ada, :leaving)
+  partition.advance(ada, each(Stage.reserved, Stage.cleared, Stage.filed))
+  expect partition.look_up("H1") == :found([ben]) and partition.unsettled.keys() == [ada]
+  expect partition.copies()[ada] == :leaving
+
+  partition.advance(ada, :withdrawn)
+  partition.advance(ada, each(Stage.all))
+  expect partition.stage(ada) == :withdrawn and partition.unsettled.is_empty()
+  expect partition.look_up("H1") == :found([ben]) and partition.copies().keys() == [ben]
 }

@@ -38,9 +38,12 @@ fn Node.copies_for(self, asker: NodeId) -> Copies {
   claim every application: Application { result.get(application) == @copy_owed(asker, application) }
 
   is_upstream = @id.index.previous() == asker.index
-  @partition.copies_where((application, stage) => {
+  var copies = @partition.copies_where((application, stage) => {
     @layout.home(asker.index, application) == asker and (is_upstream or stage is not :reserved)
   })
+
+  @partition.add_notes_where(edit copies, noted => @layout.home(asker.index, noted) == asker)
+  copies
 }
 
 fn Node.restore(edit self, from: NodeId, answer: Copies?) {

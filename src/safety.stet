@@ -25,7 +25,7 @@ import ./node {
   has_done_duty, has_kept_chain_going, has_received, has_restored, has_taken_step, is_firm, is_move,
   is_routed, merged, stage_in,
 }
-import ./partition { Copies, Stage }
+import ./partition { Copies, Stage, was_filed }
 import ./roster { Roster }
 
 pub spec fn is_safe(state: State, packets: [Packet]) -> Bool {
@@ -151,7 +151,7 @@ spec fn is_honest_step(state: State, packet: Packet, application: Application, s
       }
       :reject(clash) =>
         Int(clash.index) > Int(packet.to.index) and state.is_clash(application, clash)
-      :publish => state.is_accepted(application)
+      :publish | :withdraw | :confirm => state.is_accepted(application)
     }
 }
 

@@ -36,7 +36,7 @@ spec fn is_due(state: State, here: Index, application: Application, step: Step) 
       and (state.is_reserved_before(Int(here), application) or state.has_clash(application))
     :clear => state.is_reserved_before(Int(here) + 1, application)
     :reject(_) => state.is_absent_from(Int(here) + 1, application)
-    :publish => false
+    :publish | :withdraw | :confirm => false
   }
 }
 
@@ -74,6 +74,7 @@ pub spec fn has_made_headway(
     some(:accepted(subject)) => subject == application and not was.has_clash(application)
     some(:rejected(subject, _)) =>
       subject == application and was.has_clash(application) and now.is_absent_from(0, application)
+    some(:withdrawn(_)) => false
   }
 }
 

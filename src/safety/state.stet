@@ -7,17 +7,33 @@ pub spec data State {
   roster: Roster,
   crashed: List<Node>,           // Each node that has crashed, as it was at that moment.
   submitted: List<Application>,  // Each application that the office has handed in.
+  recalled: List<Application>,   // Each one that it has asked the nodes to withdraw.
 }
 
 // An application is accepted once its case node has filed it, even if that node has crashed since.
 pub spec fn State.is_accepted(self, application: Application) -> Bool {
-  @stage_at(:case, application) == :filed
-    or was_filed(@crashed, @home(:case, application), application)
+  was_filed(@stage_at(:case, application))
+    or had_filed(@crashed, @home(:case, application), application)
 }
 
-spec fn was_filed(crashed: [Node], id: NodeId, application: Application) -> Bool {
+spec fn had_filed(crashed: [Node], id: NodeId, application: Application) -> Bool {
   opaque
-  any node in crashed { node.id == id and node.stage(application) == :filed }
+  any node in crashed { node.id == id and was_filed(node.stage(application)) }
+}
+
+// It's withdrawn once its case node has only a note of it, even if that node has crashed since.
+pub spec fn State.is_withdrawn(self, application: Application) -> Bool {
+  @stage_at(:case, application) == :withdrawn
+    or had_withdrawn(@crashed, @home(:case, application), application)
+}
+
+spec fn had_withdrawn(crashed: [Node], id: NodeId, application: Application) -> Bool {
+  opaque
+  any node in crashed { node.id == id and node.stage(application) == :withdrawn }
+}
+
+pub spec fn State.was_recalled(self, application: Application) -> Bool {
+  @recalled.has(application)
 }
 
 pub spec fn State.was_submitted(self, application: Application) -> Bool {
@@ -32,6 +48,7 @@ pub spec fn State.bears_out(self, verdict: Verdict) -> Bool {
   match verdict {
     :accepted(application) => @is_accepted(application)
     :rejected(application, clash) => @was_submitted(application) and @is_clash(application, clash)
+    :withdrawn(application) => @is_withdrawn(application)
   }
 }
 
