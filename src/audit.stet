@@ -4,7 +4,8 @@ import ./cluster { Cluster }
 import ./layout { Layout, NodeId }
 import ./partition { Copies }
 
-pub data Tally { accepted: Int, rejected: Int }
+// Those that were later withdrawn count as accepted too.
+pub data Tally { accepted: Int, rejected: Int, withdrawn: Int = 0 }
 
 // Any of these would be a bug in the program.
 pub type Violation =
@@ -13,12 +14,22 @@ pub type Violation =
   | wrong_contents(NodeId)
 
 pub fn audit(cluster: Cluster, verdicts: [Verdict]) -> Tally {
-  accepted =
+  var accepted =
     Set.of(verdicts.filter_map(verdict => if verdict is :accepted(one) { one } else { none }))
   check_keys(cluster.layout, accepted)
   check_rejections(cluster.layout, accepted, verdicts)
+  tally = Tally {
+    accepted: accepted.size,
+    rejected: verdicts.count(verdict => verdict is :rejected(_, _)),
+    withdrawn: verdicts.count(verdict => verdict is :withdrawn(_)),
+  }
+
+  for verdict in verdicts {
+    if verdict is :withdrawn(application) { accepted.swap_remove(application) }
+  }
+
   check_partitions(cluster, accepted)
-  Tally { accepted: accepted.size, rejected: verdicts.size - accepted.size }
+  tally
 }
 
 fn check_keys(layout: Layout, accepted: Set<Application>) {

@@ -65,3 +65,13 @@ test "a copy that's lost or not yet filed is found in every index" {
     number: 0,
   })
 }
+
+test "a withdrawn record is counted, and mustn't be held" {
+  var cluster = cluster_with_ada()
+  verdicts: List<Verdict> = [:accepted(ada), :withdrawn(ada)]
+  expect audit(cluster, verdicts) fails :wrong_contents(case_node)
+  _ = cluster.withdraw(ada)
+  for position in 6..10 { _ = cluster.deliver(position) }
+  expect audit(cluster, verdicts) == Tally { accepted: 1, rejected: 0, withdrawn: 1 }
+  expect audit(cluster, [:accepted(ada)]) fails :wrong_contents(case_node)
+}

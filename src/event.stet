@@ -4,8 +4,15 @@ import ./layout { NodeId }
 import ./message { Message, Packet }
 import ./partition { Copies, Lookup }
 
+// Why a request to withdraw comes to nothing.
+pub table Excuse | text: Str {
+  was_rejected   | "it was rejected"
+  asked_already  | "asked already"
+}
+
 pub type Event =
   | decided(Verdict)
+  | ignored(receipt: Int, Excuse)
   | crashed(NodeId, Copies)
   | rebuilt(NodeId, Copies)
   | looked_up(Index, key: Text, Lookup)
@@ -21,6 +28,7 @@ pub fn Event.describe(self) -> Text {
       "rejected {application}: {key} belongs to #{clash.holder.receipt}"
     }
     :decided(:withdrawn(application)) => "withdrew {application}"
+    :ignored(receipt, excuse) => "ignored  withdraw #{receipt}: {excuse.text}"
     :crashed(id, copies) => "crashed  {id}, losing {count_copies(copies)}"
     :rebuilt(id, copies) => "rebuilt  {id} with {count_copies(copies)}"
     :looked_up(index, key, :found(applications)) =>

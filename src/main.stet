@@ -69,7 +69,8 @@ fn run(options: Options) {
     panic("the audit found {violation}")
   }
 
-  Console.print("{tally.accepted} accepted and {tally.rejected} rejected.")
+  withdrawn = if tally.withdrawn == 0 { "" } else { " ({tally.withdrawn} later withdrawn)" }
+  Console.print("{tally.accepted} accepted{withdrawn} and {tally.rejected} rejected.")
   Console.print("Every partition holds exactly the accepted records that belong there.")
 }
 

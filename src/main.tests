@@ -334,3 +334,119 @@ test "what a script prints keeps the spec's rules" (
     expect Set.of(lines_of(outcome.stdout, "rebuilt").map(line => "{line.cut(' ').0}")) == victims
   })
 }
+
+// The script's run finishes, and prints these lines before the last one.
+fn expect_printed(options: Str, script: [Str], lines: [Str]) {
+  last = "Every partition holds exactly the accepted records that belong there."
+  with_tool(() => {
+    expect run_command("run --no-ticks {options}".trim(), input: script.join("\n"))
+      == CommandResult { stdout: "{lines.join("\n")}\n{last}\n" }
+  })
+}
+
+test "a request waits for the verdict, and only the first one counts" with scenarios {
+  script = [
+    "apply C1 H1 A1",
+    "withdraw #1",
+    "withdraw #1",
+    "settle",
+    "withdraw #1",
+    "show",
+  ]
+
+  expect_printed("--nodes 1", script, [
+    "ignored  withdraw #1: asked already",
+    "accepted #1 (C1 H1 A1)",
+    "withdrew #1 (C1 H1 A1)",
+    "ignored  withdraw #1: asked already",
+    "node     case/0: nothing",
+    "node     household/0: nothing",
+    "node     appointment/0: nothing",
+    "1 accepted (1 later withdrawn) and 0 rejected.",
+  ])
+}
+
+test "a request for a rejected application is ignored" with scenarios {
+  script = [
+    "apply C1 H1 A1",
+    "settle",
+    "apply C2 H2 A1",
+    "withdraw #2",
+    "settle",
+    "withdraw #2",
+    "withdraw #1",
+    "settle",
+    "crash case/0",
+    "settle",
+    "find case C2",
+    "find appointment A1",
+  ]
+
+  expect_printed("--nodes 1 --loss 50 --repeats 50", script, [
+    "accepted #1 (C1 H1 A1)",
+    "rejected #2 (C2 H2 A1): appointment reference A1 belongs to #1",
+    "ignored  withdraw #2: it was rejected",
+    "ignored  withdraw #2: asked already",
+    "withdrew #1 (C1 H1 A1)",
+    "crashed  case/0, losing 0 records",
+    "rebuilt  case/0 with 0 records",
+    "lookup   case C2: nothing",
+    "lookup   appointment A1: nothing",
+    "1 accepted (1 later withdrawn) and 1 rejected.",
+  ])
+}
+
+test "a withdrawal survives crashes, and its record isn't rebuilt" with scenarios {
+  script = [
+    "apply C1 H1 A1",
+    "settle",
+    "apply C2 H2 A2",
+    "settle",
+    "crash case/0",
+    "crash household/0",
+    "withdraw #1",
+    "settle",
+    "crash household/0",
+    "crash appointment/0",
+    "settle",
+    "show",
+  ]
+
+  expect_printed("--nodes 1 --loss 30", script, [
+    "accepted #1 (C1 H1 A1)",
+    "accepted #2 (C2 H2 A2)",
+    "crashed  case/0, losing 2 records",
+    "crashed  household/0, losing 2 records",
+    "rebuilt  household/0 with 2 records",
+    "rebuilt  case/0 with 2 records",
+    "withdrew #1 (C1 H1 A1)",
+    "crashed  household/0, losing 1 record",
+    "crashed  appointment/0, losing 1 record",
+    "rebuilt  household/0 with 1 record",
+    "rebuilt  appointment/0 with 1 record",
+    "node     case/0: #2 (C2 H2 A2) filed",
+    "node     household/0: #2 (C2 H2 A2) filed",
+    "node     appointment/0: #2 (C2 H2 A2) filed",
+    "2 accepted (1 later withdrawn) and 0 rejected.",
+  ])
+}
+
+test "a script can't withdraw what it hasn't handed in yet" with scenarios {
+  with_tool(() => {
+    expect run_command("run", input: "apply C1 H1 A1\nwithdraw #1\nwithdraw #2\napply C2 H2 A2\n")
+      == CommandResult {
+        exit_code: 2,
+        stderr: "replicas: line 3: no earlier apply has that number\n",
+      }
+  })
+}
+
+test "a copy that's leaving is listed, and counts as in progress" with scenarios {
+  script = ["apply C1 H1 A1", "settle", "withdraw #1", "show", "crash case/0"]
+  with_tool(() => {
+    output = run_on_one_reliable_chain(script.join("\n")).stdout
+    expect output.contains("node     case/0: #1 (C1 H1 A1) leaving\n")
+    expect output.contains("crashed  case/0, losing 0 records, and 1 in progress\n")
+    expect output.contains("withdrew #1 (C1 H1 A1)\n")
+  })
+}

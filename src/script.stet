@@ -5,6 +5,7 @@ import ./simulator { Simulator }
 
 pub type Command =
   | apply(Application)
+  | withdraw(Application)
   | crash(NodeId)
   | find(Index, key: Text)
   | wait(ticks: u64)
@@ -13,12 +14,14 @@ pub type Command =
 
 pub table Problem | message: LogLine {
   has_control     | "there's a control character, other than a tab, LF or CR LF"
-  unknown_command | "expected apply, crash, find, wait, settle or show"
+  unknown_command | "expected apply, withdraw, crash, find, wait, settle or show"
   bad_apply       | "expected apply CASE HOUSEHOLD APPOINTMENT"
+  bad_withdraw    | "expected withdraw #NUMBER"
   bad_crash       | "expected crash INDEX/NUMBER"
   bad_find        | "expected find INDEX KEY"
   bad_wait        | "expected wait TICKS"
   extra_words     | "expected nothing after the command"
+  unknown_receipt | "no earlier apply has that number"
   unknown_index   | "the indexes are case, household and appointment"
   unknown_node    | "an index's nodes are numbered from 0, and --nodes says how many there are"
 }
@@ -26,7 +29,8 @@ pub table Problem | message: LogLine {
 pub data InvalidLine { number: Int, problem: Problem }
 
 pub fn parse(text: Str, layout: Layout) -> List<Command> {
-  var commands = List<Command>(), next_receipt = 1
+  var commands = List<Command>()
+  var applied = List<Size>()  // Where each apply is among the commands.
   for position, line in text.lines() {
     // A line comes without its LF or CR LF, so any CR that's left in it is a stray one.
     if line.split('\t').any(piece => piece.has_controls()) {
@@ -34,22 +38,28 @@ pub fn parse(text: Str, layout: Layout) -> List<Command> {
     }
 
     if line.is_blank() or line.trim_start().starts_with("#") { continue }
-    command = parse_command(line.words().list(), layout, next_receipt) catch problem {
+    command = parse_command(line.words().list(), layout, commands, applied) catch problem {
       fail InvalidLine { number: position + 1, problem }
     }
 
-    if command is :apply(_) { next_receipt += 1 }
+    if command is :apply(_) { applied.push(commands.size) }
     commands.push(command)
   }
 
   commands
 }
 
-fn parse_command(words: [Str], layout: Layout, receipt: Int) -> Command {
+fn parse_command(words: [Str], layout: Layout, earlier: [Command], applied: [Size]) -> Command {
   match words {
     ["apply", case, household, appointment] =>
-      :apply(Application { receipt, case, household, appointment })
+      :apply(Application { receipt: applied.size + 1, case, household, appointment })
     ["apply", ..] => fail Problem.bad_apply
+    ["withdraw", number] => {
+      position = applied[parse_receipt(number, latest: applied.size) - 1]
+      :apply(application) = earlier[position] else panic("there's an apply at that position")
+      :withdraw(application)
+    }
+    ["withdraw", ..] => fail Problem.bad_withdraw
     ["crash", node] => :crash(parse_node(node, layout))
     ["crash", ..] => fail Problem.bad_crash
     ["find", index, key] => :find(parse_index(index), key)
@@ -61,6 +71,13 @@ fn parse_command(words: [Str], layout: Layout, receipt: Int) -> Command {
     ["settle", ..] | ["show", ..] => fail Problem.extra_words
     else => fail Problem.unknown_command
   }
+}
+
+fn parse_receipt(word: Str, latest: Int) -> Int {
+  receipt = word.trim_prefix("#").to_int() else fail Problem.bad_withdraw
+  if word != "#{receipt}" { fail Problem.bad_withdraw }
+  if receipt < 1 or receipt > latest { fail Problem.unknown_receipt }
+  receipt
 }
 
 fn parse_index(word: Str) -> Index { Index.from_name(word) else fail Problem.unknown_index }
@@ -76,6 +93,7 @@ pub fn play(commands: [Command], edit simulator: Simulator) {
   for command in commands {
     match command {
       :apply(application) => simulator.apply(application)
+      :withdraw(application) => simulator.withdraw(application)
       :crash(id) => simulator.crash(id)
       :find(index, key) => simulator.find(index, key)
       :wait(ticks) => simulator.wait(ticks)

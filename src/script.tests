@@ -38,6 +38,20 @@ test problem_in {
   "show all"       => :extra_words
 }
 
+test "a withdrawal names an earlier apply, just as the output does" {
+  earlier = "apply C1 H1 A1\nshow\napply C2 H2 A2\n"
+  expect parse("{earlier}withdraw #2\n withdraw\t#1", two_each)[3..]
+    == [:withdraw(form(2, 2, 2, 2)), :withdraw(form(1, 1, 1, 1))]
+
+  for rest in ["", "1", "#", "##1", "# 1", "#01", "#+1", "#1.0", "#1 #2", "#99999999999999999999"] {
+    expect problem_in("{earlier}withdraw {rest}") == :bad_withdraw
+  }
+
+  for number in [-1, 0, 3, Int.min_value(), Int.max_value()] {
+    expect problem_in("{earlier}withdraw #{number}\napply C3 H3 A3") == :unknown_receipt
+  }
+}
+
 test "a key is any word, and only a # that begins a line makes a comment" {
   expect parse("  # apply C1 H1 A1\n \t\napply c#1 #h É\nfind case c#1", two_each) == [
     :apply(Application { receipt: 1, case: "c#1", household: "#h", appointment: "É" }),

@@ -34,6 +34,9 @@ pub type Simulator {
   pub readonly cluster: Cluster,
   pub readonly verdicts: List<Verdict> = [],
   waiting: Set<Application> = Set(),
+  decided: Map<Int, Size> = Map(),  // Where each receipt's acceptance or rejection is in the list.
+  asked: Set<Int> = Set(),  // The receipts that there has been a request to withdraw.
+  withdrawing: Set<Application> = Set(),  // The requests that the nodes have yet to confirm.
   faults: Faults,
   traces_packets: Bool,
   rng: random.Rng,
@@ -78,6 +81,14 @@ pub fn Simulator.apply(edit self, application: Application) {
   @submit(application)
 }
 
+pub fn Simulator.withdraw(edit self, application: Application) {
+  if not @asked.add(application.receipt) {
+    Observer.note(@now, :ignored(application.receipt, :asked_already))
+  } else if @decided.get(application.receipt) is some(position) {
+    @take_up_request(@verdicts[position])
+  }
+}
+
 pub fn Simulator.crash(edit self, id: NodeId) {
   claim not @cluster.is_serving(id)
   claim every index: Index {
@@ -108,14 +119,16 @@ pub fn Simulator.wait(edit self, ticks: u64) {
   @now = end
 }
 
-// Runs until everybody has a verdict, every node is serving and the network is empty.
+// Runs until every verdict and withdrawal is in, every node is serving and the network is empty.
 pub fn Simulator.settle(edit self) {
   claim if succeeds { @is_settled() }
 
   while not @is_settled() { @tick() }
 }
 
-fn Simulator.is_settled(self) -> Bool { @waiting.is_empty() and @cluster.is_quiet() }
+fn Simulator.is_settled(self) -> Bool {
+  @waiting.is_empty() and @withdrawing.is_empty() and @cluster.is_quiet()
+}
 
 fn Simulator.tick(edit self) {
   @now += 1
@@ -134,6 +147,8 @@ fn Simulator.tick(edit self) {
 
       @submit(application)
     }
+
+    for application in @withdrawing.keys() { @send_withdrawal(application) }
   }
 }
 
@@ -175,9 +190,39 @@ fn Simulator.submit(edit self, application: Application) {
 fn Simulator.hear(edit self, verdict: Verdict) {
   proved require @cluster.is_true(verdict)
 
-  if not @waiting.swap_remove(verdict.application()) { return }
+  application = verdict.application()
+  if verdict is :withdrawn(_) { return @finish_withdrawal(application) }
+  if not @waiting.swap_remove(application) { return }
+  @decided[application.receipt] = @verdicts.size
   @verdicts.push(verdict)
   Observer.note(@now, :decided(verdict))
+  if @asked.has(application.receipt) { @take_up_request(verdict) }
+}
+
+// This is called once for each request to withdraw, when both it and the verdict are in.
+fn Simulator.take_up_request(edit self, verdict: Verdict) {
+  proved require @cluster.is_true(verdict)
+
+  if verdict is :accepted(application) {
+    @withdrawing.add(application)
+    @send_withdrawal(application)
+  } else {
+    Observer.note(@now, :ignored(verdict.application().receipt, :was_rejected))
+  }
+}
+
+fn Simulator.send_withdrawal(edit self, application: Application) {
+  proved require @cluster.is_accepted(application)
+
+  if @cluster.withdraw(application) is some(:withdrawn(done)) { @finish_withdrawal(done) }
+}
+
+fn Simulator.finish_withdrawal(edit self, application: Application) {
+  proved require @cluster.is_withdrawn(application)
+
+  if not @withdrawing.swap_remove(application) { return }
+  @verdicts.push(:withdrawn(application))
+  Observer.note(@now, :decided(:withdrawn(application)))
 }
 
 fn Simulator.happens(edit self, percent: Int) -> Bool { @rng.below(100) < percent }
