@@ -23,11 +23,15 @@ pub fn Index.previous(self) -> Index? {
   }
 }
 
+// How many holders of each key had been withdrawn when an application was sent to the nodes.
+pub data Terms { case: Size = 0, household: Size = 0, appointment: Size = 0 }
+
 pub data Application {
   receipt: Int,  // This tells a second application with the same keys from a retry of the first.
   case: Text,
   household: Text,
   appointment: Text,
+  terms: Box<Terms>? = none,  // Nearly all have first terms, and this keeps those small.
 }
 
 pub fn Application.key(self, index: Index) -> Str {
@@ -40,11 +44,27 @@ pub fn Application.key(self, index: Index) -> Str {
   }
 }
 
+pub fn Application.term(self, index: Index) -> Size {
+  terms = @terms else return 0
+  match index {
+    :case => terms.case
+    :household => terms.household
+    :appointment => terms.appointment
+  }
+}
+
+// A key in one of its terms. This is what applications compete for, and the winner has it for good.
+pub data Tenure { key: Text, term: Size }
+
+pub fn Application.tenure(self, index: Index) -> Tenure {
+  Tenure { key: @key(index), term: @term(index) }
+}
+
 pub Application is Shown {
   fn text(self) -> Text { "#{@receipt} ({@case} {@household} {@appointment})" }
 }
 
-// The reason for a rejection: `holder` was accepted with the same key in `index`.
+// The reason for a rejection: `holder` was accepted with the same key in `index`, in the same term.
 pub data Clash { index: Index, holder: Application }
 
 // What a case node tells the office. Only an accepted application can go on to be withdrawn.

@@ -16,7 +16,7 @@ pub type Violation =
 pub fn audit(cluster: Cluster, verdicts: [Verdict]) -> Tally {
   var accepted =
     Set.of(verdicts.filter_map(verdict => if verdict is :accepted(one) { one } else { none }))
-  check_keys(cluster.layout, accepted)
+  check_keys(cluster.layout, verdicts)
   check_rejections(cluster.layout, accepted, verdicts)
   tally = Tally {
     accepted: accepted.size,
@@ -32,12 +32,17 @@ pub fn audit(cluster: Cluster, verdicts: [Verdict]) -> Tally {
   tally
 }
 
-fn check_keys(layout: Layout, accepted: Set<Application>) {
+// A key's next holder can be announced only after the last one's withdrawal.
+fn check_keys(layout: Layout, verdicts: [Verdict]) {
   for index in layout.unique {
     var keys = Set<Text>()
-    for application in accepted {
-      key = application.key(index)
-      if not keys.add(key) { fail Violation.shared_key(index, key) }
+    for verdict in verdicts {
+      key = verdict.application().key(index)
+      match verdict {
+        :accepted(_) => if not keys.add(key) { fail Violation.shared_key(index, key) }
+        :withdrawn(_) => keys.swap_remove(key)
+        :rejected(_, _) => {}
+      }
     }
   }
 }
@@ -48,7 +53,7 @@ fn check_rejections(layout: Layout, accepted: Set<Application>, verdicts: [Verdi
     is_real = layout.unique.has(clash.index)
       and accepted.has(clash.holder)
       and clash.holder != application
-      and clash.holder.key(clash.index) == application.key(clash.index)
+      and clash.holder.tenure(clash.index) == application.tenure(clash.index)
     if not is_real { fail Violation.groundless_rejection(application) }
   }
 }

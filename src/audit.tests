@@ -75,3 +75,12 @@ test "a withdrawn record is counted, and mustn't be held" {
   expect audit(cluster, verdicts) == Tally { accepted: 1, rejected: 0, withdrawn: 1 }
   expect audit(cluster, [:accepted(ada)]) fails :wrong_contents(case_node)
 }
+
+test "a key can change hands only after a withdrawal" {
+  layout = cluster_with_ada().layout
+  check_keys(layout, [:accepted(ada), :withdrawn(ada), :accepted(rival)])
+  expect check_keys(layout, [:accepted(ada), :accepted(rival), :withdrawn(ada)]) fails :shared_key(
+    :case,
+    "C1",
+  )
+}

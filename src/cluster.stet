@@ -2,7 +2,7 @@
 // lose, repeat, delay and reorder packets as it likes, and crash any node at any moment.
 part guarantees, progress
 
-import ./application { Application, Clash, Index, Verdict }
+import ./application { Application, Clash, Index, Tenure, Verdict }
 import ./layout { Layout, NodeId }
 import ./message { Packet }
 import ./node { Node }
@@ -89,7 +89,7 @@ pub spec fn Cluster.has_whole_index(self) -> Bool {
   @is_whole(:case) or @is_whole(:household) or @is_whole(:appointment)
 }
 
-// Nobody is rejected unless an accepted application has one of their unique keys.
+// Nobody is rejected unless an accepted application has one of their unique keys in that term.
 pub spec fn Cluster.is_true(self, verdict: Verdict) -> Bool {
   match verdict {
     :accepted(application) => @is_accepted(application)
@@ -98,6 +98,7 @@ pub spec fn Cluster.is_true(self, verdict: Verdict) -> Bool {
       and clash.holder != application
       and @layout.unique.has(clash.index)
       and clash.holder.key(clash.index) == application.key(clash.index)
+      and clash.holder.term(clash.index) == application.term(clash.index)
     :withdrawn(application) => @is_withdrawn(application)
   }
 }

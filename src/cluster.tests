@@ -1,5 +1,6 @@
 // These tests play a hostile network, and check the rules in NOTES.md after every event.
 import random
+import ./ledger { Ledger }
 import ./samples { form }
 
 // A cluster, and what the outside world has seen of it.
@@ -10,6 +11,7 @@ type Trial {
   rejected: Set<Application> = Set(),
   recalled: Set<Application> = Set(),  // Their withdrawal has been asked for.
   withdrawn: Set<Application> = Set(),
+  ledger: Ledger = Ledger(),
 }
 
 fn Trial.record(edit self, verdict: Verdict?) {
@@ -25,6 +27,7 @@ fn Trial.record(edit self, verdict: Verdict?) {
     some(:withdrawn(application)) => {
       expect @recalled.has(application)
       @withdrawn.add(application)
+      for index in @cluster.layout.unique { @ledger.end(index, application.tenure(index)) }
     }
   }
 }
@@ -80,9 +83,10 @@ fn Trial.check_rules(edit self) {
   }
 
   expect @submitted.has_all(@accepted) and not @accepted.has_any(@rejected)
+  holders = @accepted.difference(@withdrawn)
   for index in @cluster.layout.unique {
-    for one in @accepted {
-      expect @accepted.count(other => other.key(index) == one.key(index)) == 1
+    for one in holders {
+      expect holders.count(other => other.key(index) == one.key(index)) == 1
     }
   }
 }
@@ -113,10 +117,11 @@ fn Trial.undecided(self) -> List<Application> {
   @submitted.difference(@accepted).difference(@rejected).keys()
 }
 
+// A form counts as a new application once one of its keys has been freed.
 fn Trial.misbehave(edit self, edit rng: random.Rng, forms: [Application]) {
   ids = @cluster.layout.nodes()
   match rng.below(20) {
-    0..=2 => @submit(forms[rng.below(forms.size)])
+    0..=2 => @submit(@ledger.stamp(forms[rng.below(forms.size)]))
     3..=5 => @cluster.fire_timer(ids[rng.below(ids.size)])
     else => if not @cluster.packets.is_empty() {
       // Favoring the newest packet leaves the others to arrive very late.

@@ -1,7 +1,7 @@
 // The rules of SPEC.md, for every cluster that any series of events can produce.
 part of cluster
 
-pub proof fn accepted_applications_share_no_unique_key(
+pub proof fn accepted_applications_share_no_unique_key_in_one_term(
   cluster: Cluster,
   one: Application,
   other: Application,
@@ -9,7 +9,7 @@ pub proof fn accepted_applications_share_no_unique_key(
 ) {
   require cluster.is_accepted(one), cluster.is_accepted(other), one != other
   require cluster.layout.unique.has(index)
-  claim one.key(index) != other.key(index)
+  claim one.key(index) != other.key(index) or one.term(index) != other.term(index)
 
   safety.rivals_are_never_both_accepted(cluster.state(), cluster.packets)
 }
@@ -85,17 +85,17 @@ pub proof fn a_rejected_application_holds_only_reservations_and_none_once_it_is_
 pub proof fn in_a_quiet_cluster_only_accepted_applications_take_keys(
   cluster: Cluster,
   index: Index,
-  key: Text,
+  tenure: Tenure,
 ) {
-  spec owner = cluster.layout.owner(index, key)
+  spec owner = cluster.layout.owner(index, tenure.key)
 
   require cluster.is_quiet()
 
-  claim cluster.nodes[owner].partition.is_taken(key) == any application: Application {
-    cluster.is_accepted(application) and application.key(index) == key
+  claim cluster.nodes[owner].partition.is_taken(tenure) == any application: Application {
+    cluster.is_accepted(application) and application.tenure(index) == tenure
   }
 
-  claim cluster.look_up(index, key) is :found(_)
+  claim cluster.look_up(index, tenure.key) is :found(_)
 
   safety.what_is_filed_is_accepted(cluster.state(), cluster.packets, owner)
   safety.what_is_accepted_is_held(cluster.state(), cluster.packets, owner)

@@ -450,3 +450,35 @@ test "a copy that's leaving is listed, and counts as in progress" with scenarios
     expect output.contains("withdrew #1 (C1 H1 A1)\n")
   })
 }
+
+test "a withdrawal frees its keys, and leaves others under the same key alone" with scenarios {
+  script = [
+    "apply C1 H1 A1",
+    "settle",
+    "apply C2 H1 A2",
+    "settle",
+    "withdraw #1",
+    "settle",
+    "find case C1",
+    "find household H1",
+    "find appointment A1",
+    "apply C3 H3 A1",
+    "settle",
+    "apply C4 H4 A1",
+    "settle",
+    "find appointment A1",
+  ]
+
+  expect_printed("", script, [
+    "accepted #1 (C1 H1 A1)",
+    "accepted #2 (C2 H1 A2)",
+    "withdrew #1 (C1 H1 A1)",
+    "lookup   case C1: nothing",
+    "lookup   household H1: #2 (C2 H1 A2)",
+    "lookup   appointment A1: nothing",
+    "accepted #3 (C3 H3 A1)",
+    "rejected #4 (C4 H4 A1): appointment reference A1 belongs to #3",
+    "lookup   appointment A1: #3 (C3 H3 A1)",
+    "3 accepted (1 later withdrawn) and 1 rejected.",
+  ])
+}

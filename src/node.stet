@@ -120,11 +120,11 @@ fn Node.reserve(edit self, application: Application) -> Reaction {
     return if stage is :reserved { Reaction {} } else { @approve(application) }
   }
 
-  key = application.key(@id.index)
-  if @layout.unique.has(@id.index) and @partition.is_taken(key) {
+  tenure = application.tenure(@id.index)
+  if @layout.unique.has(@id.index) and @partition.is_taken(tenure) {
     // A reservation is no reason to reject anyone, since it may be released. So the application
     // waits for a reminder. All chains take keys in one order, so waits can't form a cycle.
-    holder = @partition.holder(key) else return Reaction {}
+    holder = @partition.holder(tenure) else return Reaction {}
     return @reject(application, Clash { index: @id.index, holder })
   }
 

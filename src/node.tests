@@ -1,3 +1,4 @@
+import ./application { Terms }
 import ./samples { form }
 
 const one_each = Layout { nodes_per_index: 1, unique: [:case, :appointment] }
@@ -110,4 +111,16 @@ test "a withdrawal goes down the chain, and is confirmed on the way back" {
   expect reaction == Reaction { verdict: :withdrawn(ada) }
   expect chain[0].request_withdrawal(ada) == reaction
   expect chain.all(node => node.reminders().is_empty())
+}
+
+test "a withdrawn application keeps its term, and the next term is free" {
+  var chain = new_chain()
+  (ada, late) = (form(1, 1, 1, 1), form(2, 2, 2, 1))
+  expect decide(edit chain, ada) == :accepted(ada)
+  start = chain[0].request_withdrawal(ada)
+  expect finish(edit chain, start) == :withdrawn(ada)
+
+  next = Application { ..form(3, 3, 3, 1), terms: Box.of(Terms { appointment: 1 }) }
+  expect decide(edit chain, next) == :accepted(next)
+  expect decide(edit chain, late) == :rejected(late, Clash { index: :appointment, holder: ada })
 }

@@ -11,9 +11,12 @@ pub spec fn are_neighbors(one: NodeId, other: NodeId) -> Bool {
   (one.index is :household) != (other.index is :household)
 }
 
-// Two applications that can't both be accepted, because of their keys in this index.
+// Two applications that can't both be accepted, because they ask for one key in one term.
 pub spec fn are_rivals(layout: Layout, index: Index, one: Application, other: Application) -> Bool {
-  one != other and layout.unique.has(index) and one.key(index) == other.key(index)
+  one != other
+    and layout.unique.has(index)
+    and one.key(index) == other.key(index)
+    and one.term(index) == other.term(index)
 }
 
 pub spec fn Node.stage(self, application: Application) -> Stage? { @partition.stage(application) }

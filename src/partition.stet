@@ -1,5 +1,5 @@
 // One node's part of an index. It holds whole applications, so it's a part of a replica too.
-import ./application { Application, Index }
+import ./application { Application, Index, Tenure }
 
 // How far an application has got, as far as one node knows.
 pub type Stage =
@@ -18,7 +18,8 @@ pub type Lookup =
 pub type Partition {
   pub readonly index: Index,
   by_key: Map<Text, Copies> = Map(),
-  notes: Map<Text, Set<Application>> = Map(),  // These are apart, so that lookups don't slow down.
+  // These are apart, so that lookups don't slow down.
+  notes: Map<Tenure, Set<Application>> = Map(),
   pub readonly unsettled: Set<Application> = Set(),
 }
   claim every key, copies in @by_key {
@@ -27,8 +28,8 @@ pub type Partition {
     }
   }
 
-  claim every key, noted in @notes {
-    not noted.is_empty() and every application in noted { application.key(@index) == key }
+  claim every tenure, noted in @notes {
+    not noted.is_empty() and every application in noted { application.tenure(@index) == tenure }
   }
 
   // A node sends reminders for just these, so a reservation that was left out would stay for good.
@@ -49,7 +50,8 @@ pub fn Partition.stage(self, application: Application) -> Stage? {
 }
 
 fn Partition.has_note(self, application: Application) -> Bool {
-  @notes.get(application.key(@index)) is some(noted) and noted.has(application)
+  if @notes.is_empty() { return false }  // This saves building the tenure.
+  @notes.get(application.tenure(@index)) is some(noted) and noted.has(application)
 }
 
 // Only an accepted application gets to these stages.
@@ -70,7 +72,7 @@ pub fn Partition.advance(edit self, application: Application, stage: Stage) {
   if @stage(application) is some(current) and Int(current) >= Int(stage) { return }
   if stage is :withdrawn {
     @release(application)
-    @notes.get_or_insert(application.key(@index), Set()).add(application)
+    @notes.get_or_insert(application.tenure(@index), Set()).add(application)
     return
   }
 
@@ -93,24 +95,35 @@ pub fn Partition.release(edit self, application: Application) {
   @unsettled.swap_remove(application)
 }
 
-// Whether any application has this key, at any stage.
-pub fn Partition.is_taken(self, key: Str) -> Bool {
+// Whether any application has this key in this term, at any stage.
+pub fn Partition.is_taken(self, tenure: Tenure) -> Bool {
   claim result == any application: Application {
-    application.key(@index) == key and @stage(application) is not none
+    application.tenure(@index) == tenure and @stage(application) is not none
   }
 
-  @by_key.has(key) or @notes.has(key)
+  if @notes.has(tenure) { return true }
+  @by_key.get(tenure.key) is some(copies)
+    and copies.any((held, _) => held.term(@index) == tenure.term)
 }
 
-// An application with this key that the node knows was accepted, even if it's withdrawn now.
-pub fn Partition.holder(self, key: Str) -> Application? {
-  claim if result is some(holder) { holder.key(@index) == key and was_filed(@stage(holder)) }
-  claim every application: Application {
-    if application.key(@index) == key and was_filed(@stage(application)) { result is not none }
+// An application with this tenure that the node knows was accepted, even if it's withdrawn now.
+pub fn Partition.holder(self, tenure: Tenure) -> Application? {
+  claim if result is some(holder) {
+    holder.tenure(@index) == tenure and was_filed(@stage(holder))
   }
 
-  if @notes.get(key) is some(noted) { return noted.key_at(0) }
-  (try @by_key.get(key)).filter((_, stage) => stage is :filed | :leaving).keys().first()
+  claim every application: Application {
+    if application.tenure(@index) == tenure and was_filed(@stage(application)) {
+      result is not none
+    }
+  }
+
+  if @notes.get(tenure) is some(noted) { return noted.key_at(0) }
+  for held, stage in try @by_key.get(tenure.key) {
+    if held.term(@index) == tenure.term and stage is :filed | :leaving { return held }
+  }
+
+  none
 }
 
 fn Partition.filed_under(self, key: Str) -> List<Application> {

@@ -4,7 +4,7 @@ test "an application is hidden, then in doubt, and then visible" {
   var partition = Partition(:household)
   ada = form(1, 1, 1, 1)
   partition.advance(ada, :reserved)
-  expect partition.is_taken("H1") and partition.look_up("H1") == :found([])
+  expect partition.is_taken(ada.tenure(:household)) and partition.look_up("H1") == :found([])
   partition.advance(ada, :cleared)
   expect partition.look_up("H1") == :in_doubt and partition.unsettled.keys() == [ada]
   partition.advance(ada, :filed)
@@ -26,10 +26,10 @@ test "a key is free once its last reservation is released" {
   partition.advance(ada, :reserved)
   partition.advance(ben, :reserved)
   partition.release(ada)
-  expect partition.is_taken("H1")
+  expect partition.is_taken(ada.tenure(:household))
   expect partition.copies().keys() == [ben]
   partition.release(ben)
-  expect not partition.is_taken("H1") and partition.unsettled.is_empty()
+  expect not partition.is_taken(ada.tenure(:household)) and partition.unsettled.is_empty()
 }
 
 test "a copy that's leaving is hidden, and then only a note is left, which no news changes" {

@@ -10,6 +10,7 @@ import ./cluster {
 }
 import ./event { Event }
 import ./layout { Layout, NodeId }
+import ./ledger { Ledger }
 
 const ticks_between_reminders = 20
 
@@ -37,6 +38,7 @@ pub type Simulator {
   decided: Map<Int, Size> = Map(),  // Where each receipt's acceptance or rejection is in the list.
   asked: Set<Int> = Set(),  // The receipts that there has been a request to withdraw.
   withdrawing: Set<Application> = Set(),  // The requests that the nodes have yet to confirm.
+  ledger: Ledger = Ledger(),
   faults: Faults,
   traces_packets: Bool,
   rng: random.Rng,
@@ -77,8 +79,9 @@ pub fn Simulator.apply(edit self, application: Application) {
     @has_applied(other) == (other == application or (old self).has_applied(other))
   }
 
-  @waiting.add(application)
-  @submit(application)
+  stamped = @ledger.stamp(application)
+  @waiting.add(stamped)
+  @submit(stamped)
 }
 
 pub fn Simulator.withdraw(edit self, application: Application) {
@@ -223,6 +226,7 @@ fn Simulator.finish_withdrawal(edit self, application: Application) {
   if not @withdrawing.swap_remove(application) { return }
   @verdicts.push(:withdrawn(application))
   Observer.note(@now, :decided(:withdrawn(application)))
+  for index in @cluster.layout.unique { @ledger.end(index, application.tenure(index)) }
 }
 
 fn Simulator.happens(edit self, percent: Int) -> Bool { @rng.below(100) < percent }
