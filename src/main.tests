@@ -482,3 +482,65 @@ test "a withdrawal frees its keys, and leaves others under the same key alone" w
     "3 accepted (1 later withdrawn) and 1 rejected.",
   ])
 }
+
+test "an appointment can be moved, and moved back, on a bad network" with scenarios {
+  script = [
+    "apply C1 H1 A1",
+    "settle",
+    "withdraw #1",
+    "apply C1 H1 A2",
+    "settle",
+    "withdraw #2",
+    "apply C1 H1 A1",
+    "settle",
+    "find household H1",
+    "find appointment A2",
+  ]
+
+  expect_printed("--loss 60 --repeats 50 --seed 7", script, [
+    "accepted #1 (C1 H1 A1)",
+    "withdrew #1 (C1 H1 A1)",
+    "accepted #2 (C1 H1 A2)",
+    "withdrew #2 (C1 H1 A2)",
+    "accepted #3 (C1 H1 A1)",
+    "lookup   household H1: #3 (C1 H1 A1)",
+    "lookup   appointment A2: nothing",
+    "3 accepted (2 later withdrawn) and 0 rejected.",
+  ])
+}
+
+test "a withdrawal frees whichever keys are declared unique" with scenarios {
+  script = [
+    "apply C1 H1 A1",
+    "settle",
+    "apply C1 H2 A1",
+    "settle",
+    "withdraw #1",
+    "apply C3 H1 A3",
+    "settle",
+    "find case C1",
+    "find appointment A1",
+    "find household H1",
+  ]
+
+  expect_printed("--unique household", script, [
+    "accepted #1 (C1 H1 A1)",
+    "accepted #2 (C1 H2 A1)",
+    "withdrew #1 (C1 H1 A1)",
+    "accepted #3 (C3 H1 A3)",
+    "lookup   case C1: #2 (C1 H2 A1)",
+    "lookup   appointment A1: #2 (C1 H2 A1)",
+    "lookup   household H1: #3 (C3 H1 A3)",
+    "3 accepted (1 later withdrawn) and 0 rejected.",
+  ])
+}
+
+test "a key passes down a line of applications that were all handed in at once" with scenarios {
+  script = [1, 2, 3].flat_map(n => ["apply C{n} H{n} A", "withdraw #{n}"])
+  lines = [1, 2, 3].flat_map(n => ["accepted #{n} (C{n} H{n} A)", "withdrew #{n} (C{n} H{n} A)"])
+  expect_printed(
+    "--seed {each(1..=5)} --loss {each(0, 70)} --repeats 50",
+    script.map(line => line[..]),
+    (lines + ["3 accepted (3 later withdrawn) and 0 rejected."]).map(line => line[..]),
+  )
+}

@@ -11,6 +11,7 @@ import ./cluster {
 import ./event { Event }
 import ./layout { Layout, NodeId }
 import ./ledger { Ledger }
+import ./lobby { Lobby }
 
 const ticks_between_reminders = 20
 
@@ -34,7 +35,8 @@ pub data PartitionLost { id: NodeId }
 pub type Simulator {
   pub readonly cluster: Cluster,
   pub readonly verdicts: List<Verdict> = [],
-  waiting: Set<Application> = Set(),
+  lobby: Lobby,
+  waiting: Set<Application> = Set(),  // Those that have gone to the nodes, and have no verdict.
   decided: Map<Int, Size> = Map(),  // Where each receipt's acceptance or rejection is in the list.
   asked: Set<Int> = Set(),  // The receipts that there has been a request to withdraw.
   withdrawing: Set<Application> = Set(),  // The requests that the nodes have yet to confirm.
@@ -71,7 +73,13 @@ pub fn Simulator.new(layout: Layout, faults: Faults, traces_packets: Bool = fals
   claim result.cluster.layout == layout and result.cluster.has_whole_index()
   claim every application: Application { not result.has_applied(application) }
 
-  Simulator { cluster: Cluster(layout), faults, traces_packets, rng: random.new(faults.seed) }
+  Simulator {
+    cluster: Cluster(layout),
+    lobby: Lobby(layout.unique),
+    faults,
+    traces_packets,
+    rng: random.new(faults.seed),
+  }
 }
 
 pub fn Simulator.apply(edit self, application: Application) {
@@ -79,17 +87,18 @@ pub fn Simulator.apply(edit self, application: Application) {
     @has_applied(other) == (other == application or (old self).has_applied(other))
   }
 
-  stamped = @ledger.stamp(application)
-  @waiting.add(stamped)
-  @submit(stamped)
+  @lobby.enter(application)
+  @admit()
 }
 
 pub fn Simulator.withdraw(edit self, application: Application) {
   if not @asked.add(application.receipt) {
     Observer.note(@now, :ignored(application.receipt, :asked_already))
-  } else if @decided.get(application.receipt) is some(position) {
-    @take_up_request(@verdicts[position])
+    return
   }
+
+  @lobby.open_request(application)
+  if @decided.get(application.receipt) is some(position) { @take_up_request(@verdicts[position]) }
 }
 
 pub fn Simulator.crash(edit self, id: NodeId) {
@@ -130,7 +139,7 @@ pub fn Simulator.settle(edit self) {
 }
 
 fn Simulator.is_settled(self) -> Bool {
-  @waiting.is_empty() and @withdrawing.is_empty() and @cluster.is_quiet()
+  @lobby.held.is_empty() and @waiting.is_empty() and @withdrawing.is_empty() and @cluster.is_quiet()
 }
 
 fn Simulator.tick(edit self) {
@@ -152,6 +161,17 @@ fn Simulator.tick(edit self) {
     }
 
     for application in @withdrawing.keys() { @send_withdrawal(application) }
+  }
+
+  @admit()
+}
+
+// Sends the nodes each application that has no withdrawal left to wait for.
+fn Simulator.admit(edit self) {
+  while @lobby.take_ready() is some(application) {
+    stamped = @ledger.stamp(application)
+    @waiting.add(stamped)
+    @submit(stamped)
   }
 }
 
@@ -211,6 +231,7 @@ fn Simulator.take_up_request(edit self, verdict: Verdict) {
     @send_withdrawal(application)
   } else {
     Observer.note(@now, :ignored(verdict.application().receipt, :was_rejected))
+    @lobby.close_request(verdict.application())
   }
 }
 
@@ -227,6 +248,7 @@ fn Simulator.finish_withdrawal(edit self, application: Application) {
   @verdicts.push(:withdrawn(application))
   Observer.note(@now, :decided(:withdrawn(application)))
   for index in @cluster.layout.unique { @ledger.end(index, application.tenure(index)) }
+  @lobby.close_request(application)
 }
 
 fn Simulator.happens(edit self, percent: Int) -> Bool { @rng.below(100) < percent }
