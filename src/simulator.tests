@@ -1,3 +1,4 @@
+import ./application { Clash }
 import ./message { Packet }
 import ./samples { form }
 
@@ -178,4 +179,138 @@ test "a rebuild and a listing report the copies that are still in progress" {
 test "each seed gives the network faults of its own" {
   for seed in -5..5 { trace_a_crowd(20, Faults { seed, loss: 0, repeats: 0 }) }
   expect Set.of(first_arrivals().chunks(20).map(order => copy order)).size == 10
+}
+
+type Choice = Int where 0 <= it <= 2
+type Action = apply(Choice, Choice, Choice) | withdraw(pick: u8) | crash(Index, Choice) | wait(u8)
+type Actions = List<Action> where it.size <= 40
+
+// What the office was asked to do. Receipts count from 0 here, so that they're positions in
+// `forms`.
+type Requests {
+  forms: List<Application> = [],
+  withdrawals: List<Int> = [],
+  asked_after: Map<Int, Int> = Map(),  // How many applications came before each first withdrawal.
+}
+
+// Every key is looked up at every tick of a wait, and after every other action.
+fn play_actions(edit simulator: Simulator, actions: [Action], spared: Index) -> Requests {
+  var requests = Requests {}
+  for action in actions {
+    match action {
+      :apply(case, household, appointment) => {
+        application = form(requests.forms.size, case, household, appointment)
+        requests.forms.push(application)
+        simulator.apply(application)
+      }
+      :withdraw(pick) => if not requests.forms.is_empty() {
+        receipt = requests.forms.size - 1 - Int(pick) % requests.forms.size
+        requests.withdrawals.push(receipt)
+        _ = requests.asked_after.get_or_insert(receipt, requests.forms.size)
+        simulator.withdraw(requests.forms[receipt])
+      }
+      :crash(index, node) => if index != spared {
+        simulator.crash(NodeId { index, number: node % simulator.cluster.layout.nodes_per_index })
+      }
+      :wait(ticks) => for _ in 0..ticks % 32 {
+        simulator.wait(1)
+        find_every_key(simulator)
+      }
+    }
+
+    find_every_key(simulator)
+  }
+
+  requests
+}
+
+fn find_every_key(simulator: Simulator) {
+  for index in Index.all {
+    for n in 0..=2 { simulator.find(index, form(0, n, n, n).key(index)) }
+  }
+}
+
+// Judges a settled run by its events alone, in their order, and returns who holds keys at its end.
+fn check_events(requests: Requests, unique_indexes: [Index]) -> Set<Int> {
+  var accepted = Set<Int>(), rejected = Set<Int>(), withdrawn = Set<Int>(), ignored = Set<Int>()
+  var holders = Set<Int>(), blamed = Set<Int>(), repeats = List<Int>()
+  for call in Observer.note.calls {
+    var seen = List<Application>()
+    match call.args.event {
+      :decided(:accepted(application)) => {
+        expect accepted.add(application.receipt)
+        seen.push(application)
+      }
+      :decided(:rejected(application, Clash { index, holder })) => {
+        expect rejected.add(application.receipt) and unique_indexes.has(index)
+        expect holder.key(index) == application.key(index)
+        if requests.asked_after.get(holder.receipt) is some(count) {
+          expect application.receipt < count
+        }
+
+        blamed.add(holder.receipt)
+      }
+      :decided(:withdrawn(application)) => {
+        expect accepted.has(application.receipt) and withdrawn.add(application.receipt)
+        holders.swap_remove(application.receipt)
+      }
+      :ignored(receipt, :was_rejected) => expect rejected.has(receipt) and ignored.add(receipt)
+      :ignored(receipt, :asked_already) => repeats.push(receipt)
+      :looked_up(index, key, :found(shown)) => {
+        seen = copy shown
+        for receipt in holders {
+          if requests.forms[receipt].key(index) == key and not requests.asked_after.has(receipt) {
+            expect shown.any(application => application.receipt == receipt)
+          }
+        }
+      }
+      else => {}
+    }
+
+    for application in seen {
+      expect not withdrawn.has(application.receipt)
+      holders.add(application.receipt)
+      for index in unique_indexes {
+        expect holders.count(other => requests.forms[other].key(index) == application.key(index))
+          == 1
+      }
+    }
+  }
+
+  expect accepted.size + rejected.size == requests.forms.size and not accepted.has_any(rejected)
+  expect holders == accepted.difference(withdrawn) and accepted.has_all(blamed)
+  expect withdrawn.union(ignored) == Set.of(requests.asked_after.keys())
+  expect (repeats + requests.asked_after.keys()).sorted() == requests.withdrawals.sorted()
+  holders
+}
+
+test "applications, withdrawals and crashes in any order keep the rules" (
+  actions: Actions,
+  spared: Index,
+  unique_indexes: List<Index>,
+  seed: Int,
+) {
+  set_time_limit(120s)
+  layout = Layout { nodes_per_index: each(1, 2), unique: unique_indexes }
+  var simulator = Simulator(layout, Faults { seed, loss: 30, repeats: 40 })
+  requests = play_actions(edit simulator, actions, spared)
+  simulator.settle()
+  find_every_key(simulator)
+
+  holders = check_events(requests, unique_indexes)
+  held = simulator.cluster.nodes.values().flat_map(node => node.partition.copies().keys())
+  expect held.map(application => application.receipt).sorted()
+    == (holders.keys() + holders.keys() + holders.keys()).sorted()
+}
+
+test "a withdrawal finishes on any network, though its case node crashes" (faults: Faults) {
+  set_time_limit(120s)  // A network that loses 99% of its packets needs many ticks.
+  var simulator = new_simulator(faults)
+  ada = form(1, 1, 1, 1)
+  simulator.apply(ada)
+  simulator.settle()
+  simulator.withdraw(ada)
+  simulator.crash(simulator.cluster.layout.home(:case, ada))
+  simulator.settle()
+  expect simulator.verdicts == [:accepted(ada), :withdrawn(ada)]
 }
