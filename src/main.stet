@@ -23,7 +23,7 @@ data Options {
 
 type Command =
   | run(script: cli.File?)  // play a script from a file, or from standard input
-  | random(Workload)        // make up applications and crashes
+  | random(Workload)        // make up applications, withdrawals and crashes
 
 Options is cli.Cli {
   unique_indexes as "--unique",

@@ -544,3 +544,18 @@ test "a key passes down a line of applications that were all handed in at once" 
     (lines + ["3 accepted (3 later withdrawn) and 0 rejected."]).map(line => line[..]),
   )
 }
+
+test "--withdrawals is from 0 to the number of applications" with scenarios {
+  with_tool(() => {
+    for withdrawals in [-1, 6] {
+      outcome = run_command("random --applications 5 --withdrawals {withdrawals}")
+      expect outcome.exit_code == 2 and outcome.stdout == ""
+      expect outcome.stderr.contains("--withdrawals")
+    }
+
+    for withdrawals in [0, 5] {
+      output = run_command("random --applications 5 --withdrawals {withdrawals}").stdout
+      expect lines_of(output, "withdrew").size + lines_of(output, "ignored").size == withdrawals
+    }
+  })
+}

@@ -44,7 +44,7 @@ pub type Simulator {
   faults: Faults,
   traces_packets: Bool,
   rng: random.Rng,
-  now: i128 = 0,  // This is wide enough to add up any number of waits.
+  pub readonly now: i128 = 0,  // This is wide enough to add up any number of waits.
 }
   claim every verdict in @verdicts { @cluster.is_true(verdict) }
   claim every application: Application {
@@ -100,6 +100,8 @@ pub fn Simulator.withdraw(edit self, application: Application) {
   @lobby.open_request(application)
   if @decided.get(application.receipt) is some(position) { @take_up_request(@verdicts[position]) }
 }
+
+pub fn Simulator.has_decided(self, receipt: Int) -> Bool { @decided.has(receipt) }
 
 pub fn Simulator.crash(edit self, id: NodeId) {
   claim not @cluster.is_serving(id)

@@ -65,3 +65,35 @@ test "each seed makes up a day of its own" {
     List.filled_by(10, seed => play_day(seed, Workload { applications: 40, crashes: 0 }).verdicts)
   for day in days { expect days.count(other => other == day) == 1 }
 }
+
+test "a day asks to withdraw just so many different applications" (
+  seed: Int,
+  unique_indexes: List<Index>,
+) {
+  withdrawals = each(1, 15, 40)
+  layout = Layout { nodes_per_index: 2, unique: unique_indexes }
+  var simulator = Simulator(layout, Faults { seed, loss: 30, repeats: 20 })
+  Workload { applications: 40, crashes: 6, withdrawals }.play(seed, edit simulator)
+  simulator.settle()
+
+  tally = audit.audit(simulator.cluster, simulator.verdicts)
+  ignored = Observer.note.calls.count(call => call.args.event is :ignored(_, :was_rejected))
+  expect tally.accepted + tally.rejected == 40 and tally.withdrawn + ignored == withdrawals
+  expect not Observer.note.calls.any(call => call.args.event is :ignored(_, :asked_already))
+}
+
+test "some withdrawals follow their verdicts at once, some long after, and keys are taken again" {
+  simulator = play_day(each(1..=5), Workload { applications: 40, crashes: 0, withdrawals: 16 })
+  var accepted_at = Map<Int, i128>(), gaps = List<i128>()
+  for call in Observer.note.calls {
+    match call.args.event {
+      :decided(:accepted(application)) => accepted_at[application.receipt] = call.args.tick
+      :decided(:withdrawn(application)) =>
+        gaps.push(call.args.tick - accepted_at[application.receipt])
+      else => {}
+    }
+  }
+
+  expect gaps.any(gap => gap < 15) and gaps.any(gap => gap > 70)
+  expect simulator.verdicts.any(verdict => verdict is :accepted(heir) and heir.terms is not none)
+}
