@@ -20,11 +20,13 @@ pub fn Lobby.new(unique: [Index]) -> Lobby {
   Lobby { unique: Index.all.filter(index => unique.has(index)) }
 }
 
-pub fn Lobby.enter(edit self, application: Application) {
+// Returns false if the application has nothing to wait for.
+pub fn Lobby.hold(edit self, application: Application) -> Bool {
   claim every other: Application {
-    @held.has(other) == (other == application or (old @held).has(other))
+    @held.has(other) == ((result and other == application) or (old @held).has(other))
   }
 
+  if @queues.is_empty() { return false }
   var joined = 0
   for index in @unique {
     edit queue = @queues.get((index, application.key(index))) else continue
@@ -32,8 +34,8 @@ pub fn Lobby.enter(edit self, application: Application) {
     joined += 1
   }
 
-  @held[application] = joined
-  if joined == 0 { @ready.push_back(application) }
+  if joined > 0 { @held[application] = joined }
+  joined > 0
 }
 
 pub fn Lobby.open_request(edit self, leaver: Application) {

@@ -11,10 +11,11 @@ test "an application waits for just the earlier requests that share a unique key
   var lobby = Lobby(unique_indexes), awaited = Map<Application, List<Application>>()
   var unasked = List<Application>(), open = List<Application>()
   for receipt, action in actions {
+    var let_in = Set<Application>()
     match action {
       :enter(case, household, appointment) => {
         newcomer = form(receipt, case, household, appointment)
-        lobby.enter(newcomer)
+        if not lobby.hold(newcomer) { let_in.add(newcomer) }
         unasked.push(newcomer)
         awaited[newcomer] = open.filter(
           leaver => unique_indexes.any(index => leaver.key(index) == newcomer.key(index))
@@ -30,7 +31,6 @@ test "an application waits for just the earlier requests that share a unique key
       }
     }
 
-    var let_in = Set<Application>()
     while lobby.take_ready() is some(application) { expect let_in.add(application) }
     is_free = awaited.filter((_, leavers) => not leavers.any(leaver => open.has(leaver)))
     expect let_in == Set.of(is_free.keys())

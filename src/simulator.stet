@@ -87,8 +87,7 @@ pub fn Simulator.apply(edit self, application: Application) {
     @has_applied(other) == (other == application or (old self).has_applied(other))
   }
 
-  @lobby.enter(application)
-  @admit()
+  if not @lobby.hold(application) { @admit(application) }
 }
 
 pub fn Simulator.withdraw(edit self, application: Application) {
@@ -165,16 +164,14 @@ fn Simulator.tick(edit self) {
     for application in @withdrawing.keys() { @send_withdrawal(application) }
   }
 
-  @admit()
+  while @lobby.take_ready() is some(application) { @admit(application) }
 }
 
-// Sends the nodes each application that has no withdrawal left to wait for.
-fn Simulator.admit(edit self) {
-  while @lobby.take_ready() is some(application) {
-    stamped = @ledger.stamp(application)
-    @waiting.add(stamped)
-    @submit(stamped)
-  }
+// Sends the nodes an application that has no withdrawal left to wait for.
+fn Simulator.admit(edit self, application: Application) {
+  stamped = @ledger.stamp(application)
+  @waiting.add(stamped)
+  @submit(stamped)
 }
 
 fn Simulator.carry(edit self, position: Size) {
