@@ -26,10 +26,18 @@ pub type Cluster {
     @busy.has(id) == (@nodes.get(id) is some(node) and node.is_busy())
   }
 
-  // An acceptance is never taken back.
+  // What has been accepted or withdrawn stays so. A withdrawn application still counts as accepted.
   claim every method {
     @layout == old @layout and every application: Application {
-      if (old self).is_accepted(application) { @is_accepted(application) }
+      (if (old self).is_accepted(application) { @is_accepted(application) })
+        and if (old self).is_withdrawn(application) { @is_withdrawn(application) }
+    }
+  }
+
+  // Only the office begins a withdrawal.
+  claim every method except [withdraw] {
+    every application: Application {
+      @was_recalled(application) == (old self).was_recalled(application)
     }
   }
 
@@ -107,7 +115,9 @@ pub fn Cluster.new(layout: Layout) -> Cluster {
   claim result.layout == layout
   claim every index: Index { result.is_whole(index) }
   claim every application: Application {
-    not result.is_accepted(application) and not result.was_submitted(application)
+    not result.is_accepted(application)
+      and not result.was_submitted(application)
+      and not result.was_recalled(application)
   }
 
   cluster = Cluster { layout, nodes: Map.of(layout.nodes(), id => (id, Node(id, layout))) }
@@ -139,11 +149,18 @@ pub fn Cluster.submit(edit self, application: Application) -> Verdict? {
 
 pub fn Cluster.withdraw(edit self, application: Application) -> Verdict? {
   proved require @is_accepted(application)
+  claim if result is some(verdict) { @is_true(verdict) }
+  claim every other: Application {
+    @was_recalled(other) == (other == application or (old self).was_recalled(other))
+  }
 
   @recalled = proof_only(@recalled + [application])
+  spec was = @state()
+  proof safety.noting_a_recall_is_safe((old self).state(), was, @packets, application)
   id = @layout.home(:case, application)
   reaction = @nodes[id].request_withdrawal(application)
   track(edit @busy, @nodes[id])
+  proof safety.withdrawing_is_safe(was, @state(), @packets, application, reaction)
   if reaction.packet is some(packet) { @packets.push(packet) }
   reaction.verdict
 }
@@ -252,10 +269,13 @@ pub fn Cluster.can_spare(self, id: NodeId) -> Bool {
 }
 
 pub fn Cluster.look_up(self, index: Index, key: Str) -> Lookup {
-  // An answer has exactly the accepted applications with this key.
+  // An answer has exactly the accepted applications with this key, but may leave out one that the
+  // office has asked to withdraw.
   claim if result is :found(shown) {
     every application: Application {
-      shown.has(application) == (@is_accepted(application) and application.key(index) == key)
+      if shown.has(application) or not @was_recalled(application) {
+        shown.has(application) == (@is_accepted(application) and application.key(index) == key)
+      }
     }
   }
 

@@ -14,7 +14,8 @@ pub proof fn accepted_applications_share_no_unique_key_in_one_term(
   safety.rivals_are_never_both_accepted(cluster.state(), cluster.packets)
 }
 
-// Acceptances are for good, so it wasn't accepted earlier either, and won't be later.
+// The holder has that term for good, even once it's withdrawn. So this application wasn't accepted
+// earlier either, and won't be later.
 pub proof fn a_rejected_application_is_never_visible(
   cluster: Cluster,
   application: Application,
@@ -41,8 +42,9 @@ pub proof fn a_serving_node_holds_the_accepted_records_that_belong_there(
 
   require cluster.nodes.has(id), cluster.nodes[id].is_serving()
 
-  claim if stage == :filed { belongs }
-  claim if belongs { stage == :filed or stage == :cleared }
+  claim if stage is some(:filed | :leaving | :withdrawn) { belongs }
+  claim if belongs { stage is some(:cleared | :filed | :leaving | :withdrawn) }
+  claim if stage is some(:leaving | :withdrawn) { cluster.was_recalled(application) }
 
   safety.what_is_filed_is_accepted(cluster.state(), cluster.packets, id)
   safety.what_is_accepted_is_held(cluster.state(), cluster.packets, id)
@@ -57,7 +59,7 @@ pub proof fn a_quiet_node_holds_exactly_the_accepted_records_that_belong_there(
   spec belongs =
     cluster.is_accepted(application) and cluster.layout.home(id.index, application) == id
 
-  require cluster.is_quiet(), cluster.nodes.has(id)
+  require cluster.is_quiet(), cluster.nodes.has(id), not cluster.was_recalled(application)
 
   claim cluster.nodes[id].stage(application) == if belongs { :filed } else { none }
 

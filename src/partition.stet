@@ -221,7 +221,26 @@ pub fn Partition.add_notes_where(self, edit copies: Copies, is_wanted: fn(Applic
   }
 
   for _, noted in @notes {
+    invariant every other: Application {
+      copies.get(other)
+        == if not _rest.has(other.tenure(@index)) and @has_note(other) and is_wanted(other) {
+          :withdrawn
+        } else {
+          (old copies).get(other)
+        }
+    }
+
+    spec earlier = copies
     for application in noted {
+      invariant every other: Application {
+        copies.get(other)
+          == if not _rest.has(other) and noted.has(other) and is_wanted(other) {
+            :withdrawn
+          } else {
+            earlier.get(other)
+          }
+      }
+
       if is_wanted(application) { copies[application] = :withdrawn }
     }
   }

@@ -22,8 +22,8 @@ import ./layout { Layout, NodeId }
 import ./message { Packet, Step }
 import ./node {
   Node, Reaction, are_neighbors, are_rivals, has_followed, has_ignored, has_noted_sender,
-  has_done_duty, has_kept_chain_going, has_received, has_restored, has_taken_step, is_firm, is_move,
-  is_routed, merged, stage_in,
+  has_done_duty, has_kept_chain_going, has_left, has_received, has_restored, has_taken_step,
+  is_firm, is_move, is_routed, merged, stage_in,
 }
 import ./partition { Copies, Stage, was_filed }
 import ./roster { Roster }
@@ -151,7 +151,8 @@ spec fn is_honest_step(state: State, packet: Packet, application: Application, s
       }
       :reject(clash) =>
         Int(clash.index) > Int(packet.to.index) and state.is_clash(application, clash)
-      :publish | :withdraw | :confirm => state.is_accepted(application)
+      :publish => state.is_accepted(application)
+      :withdraw | :confirm => state.is_accepted(application) and state.was_recalled(application)
     }
 }
 
@@ -179,7 +180,8 @@ spec fn is_honest_copy(
   state.was_submitted(application)
     and state.is_between_homes(packet, application)
     and (if stage == :reserved { packet.to.index is :case })
-    and (if stage == :filed { state.is_accepted(application) })
+    and (if was_filed(stage) { state.is_accepted(application) })
+    and (if has_left(stage) { state.was_recalled(application) })
     and if is_firm(stage) and is_from_the_living(state, packet) {
       is_firm(state.stage(packet.from, application))
     }
@@ -225,12 +227,15 @@ spec fn is_complete(
 spec fn is_placed(state: State, application: Application) -> Bool {
   state.stage_at(:case, application) != :cleared
     and state.stage_at(:appointment, application) != :reserved
+    and state.stage_at(:appointment, application) != :leaving
+    and (if state.is_withdrawn(application) { state.was_recalled(application) })
     and (if state.is_accepted(application) { state.was_submitted(application) })
     and every id: NodeId {
       if state.stage(id, application) is some(stage) {
         id == state.home(id.index, application)
           and state.was_submitted(application)
-          and if stage is :filed { state.is_accepted(application) }
+          and (if was_filed(stage) { state.is_accepted(application) })
+          and if has_left(stage) { state.was_recalled(application) }
       }
     }
 }

@@ -24,9 +24,9 @@ pub proof fn rivals_are_never_both_accepted(state: State, packets: [Packet]) {
 pub proof fn what_is_filed_is_accepted(state: State, packets: [Packet], id: NodeId) {
   require is_safe(state, packets), state.nodes.has(id)
   claim every application: Application {
-    if state.nodes[id].stage(application) == :filed {
+    (if was_filed(state.nodes[id].stage(application)) {
       state.is_accepted(application) and id == state.layout.home(id.index, application)
-    }
+    }) and if has_left(state.nodes[id].stage(application)) { state.was_recalled(application) }
   }
 }
 

@@ -4,9 +4,11 @@ part of safety
 spec fn is_crash(was: State, now: State, victim: NodeId) -> Bool {
   now.layout == was.layout
     and identical(now.submitted, was.submitted)
+    and identical(now.recalled, was.recalled)
     and was.layout.has(victim)
     and (every application: Application {
       now.is_accepted(application) == was.is_accepted(application)
+        and now.is_withdrawn(application) == was.is_withdrawn(application)
     })
     and (every id: NodeId {
       now.life(id) == was.life(id) + if id == victim { 1 } else { 0 }

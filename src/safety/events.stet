@@ -19,6 +19,7 @@ pub proof fn starting_is_safe(state: State) {
 pub proof fn replacing_is_safe(was: State, now: State, packets: [Packet], victim: NodeId) {
   require is_safe(was, packets), was.has_every_node(), now.has_every_node()
   require now.layout == was.layout, identical(now.submitted, was.submitted), was.layout.has(victim)
+  require identical(now.recalled, was.recalled)
   require every id: NodeId {
     id == victim or identical(now.nodes.get(id), was.nodes.get(id))
   }
@@ -145,7 +146,11 @@ proof fn stepping_is_safe(
   require if position is some(at) {
     0 <= at < packets.size and brings(was, packets[at], id.index, subject, step)
   } else {
-    id.index is :case and step is :reserve and was.was_submitted(subject)
+    id.index is :case and match step {
+      :reserve => was.was_submitted(subject)
+      :withdraw => was.is_accepted(subject) and was.was_recalled(subject)
+      else => false
+    }
   }
 
   require has_taken_step(was.nodes[id], now.nodes[id], subject, step, reaction)
@@ -165,6 +170,8 @@ proof fn stepping_is_safe(
     ignoring_is_safe(was, now, packets)
   } else if step is :reserve {
     reserving_is_safe(was, now, packets, id.index, subject)
+  } else if step is :publish | :withdraw | :confirm {
+    promoting_is_safe(was, now, packets, id.index, subject)
   } else if position is some(at) {
     settling_is_safe(was, now, packets, at, id.index, subject, step)
   }
@@ -188,6 +195,25 @@ pub proof fn submitting_is_safe(
   claim is_safe_reaction(was, now, packets, reaction)
 
   stepping_is_safe(was, now, packets, none, id, application, :reserve, reaction)
+}
+
+pub proof fn withdrawing_is_safe(
+  was: State,
+  now: State,
+  packets: [Packet],
+  application: Application,
+  reaction: Reaction,
+) {
+  spec id = was.layout.home(:case, application)
+
+  require is_safe(was, packets), changes_only(was, now, id)
+  require was.is_accepted(application), was.was_recalled(application)
+  require identical(now.nodes[id].roster, was.nodes[id].roster)
+  require has_taken_step(was.nodes[id], now.nodes[id], application, :withdraw, reaction)
+
+  claim is_safe_reaction(was, now, packets, reaction)
+
+  stepping_is_safe(was, now, packets, none, id, application, :withdraw, reaction)
 }
 
 pub proof fn delivering_is_safe(

@@ -151,7 +151,7 @@ proof fn settling_is_safe(
 ) {
   require is_safe(was, packets), moves_only(was, now, here, subject)
   require 0 <= position < packets.size, brings(was, packets[position], here, subject, step)
-  require step is not :reserve,
+  require step is :clear | :reject(_),
     is_move(here, step, was.stage_at(here, subject), now.stage_at(here, subject))
   claim is_safe(now, packets) and keeps_acceptances(was, now)
 
@@ -187,6 +187,52 @@ proof fn settling_is_safe(
     if vouches_for(packets[position], subject, index) { has_passed(was, packets, subject, index) }
   }
 
+  prove every application: Application, index: Index {
+    if has_passed(now, packets, application, index) { has_passed(was, packets, application, index) }
+  }
+
+  prove every application: Application, index: Index {
+    if needs_key(now, packets, application, index) { needs_key(was, packets, application, index) }
+  }
+
+  prove every packet in packets {
+    every application: Application { is_complete(now, packets, packet, application) }
+  }
+
+  prove every application: Application { is_placed(now, application) }
+  prove every application: Application { is_remembered(now, packets, application) }
+  prove has_no_rivals(now, packets)
+}
+
+// The node has a firm copy of an accepted application already, so nothing new relies on its keys.
+proof fn promoting_is_safe(
+  was: State,
+  now: State,
+  packets: [Packet],
+  here: Index,
+  subject: Application,
+) {
+  spec stage = now.stage_at(here, subject)
+
+  require is_safe(was, packets), moves_only(was, now, here, subject)
+  require was.is_accepted(subject), was_filed(stage)
+  require if has_left(stage) { was.was_recalled(subject) }
+  require if here is :appointment { stage != :leaving }
+  require if was.stage_at(here, subject) == :withdrawn { stage == :withdrawn }
+
+  claim is_safe(now, packets) and keeps_acceptances(was, now)
+
+  gaps_stay_real(was, now)
+  prove is_fenced(now)
+  prove every application: Application {
+    now.is_accepted(application) == was.is_accepted(application)
+  }
+
+  prove every packet in packets {
+    if is_live(now, packet) { is_live(was, packet) }
+  }
+
+  prove every packet in packets { is_honest(now, packet) }
   prove every application: Application, index: Index {
     if has_passed(now, packets, application, index) { has_passed(was, packets, application, index) }
   }

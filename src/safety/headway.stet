@@ -10,7 +10,7 @@ pub spec fn State.has_clear_way(self, application: Application) -> Bool {
   every index: Index {
     @is_serving(@home(index, application)) and every other: Application {
       if are_rivals(@layout, index, application, other) {
-        @stage(@home(index, application), other) is none | some(:filed)
+        @stage(@home(index, application), other) is none | some(:filed | :leaving | :withdrawn)
       }
     }
   }

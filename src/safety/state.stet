@@ -118,6 +118,7 @@ pub spec fn changes_only(was: State, now: State, id: NodeId) -> Bool {
     and identical(now.roster, was.roster)
     and identical(now.crashed, was.crashed)
     and identical(now.submitted, was.submitted)
+    and identical(now.recalled, was.recalled)
     and every other: NodeId {
       other == id or identical(now.nodes.get(other), was.nodes.get(other))
     }
@@ -125,13 +126,15 @@ pub spec fn changes_only(was: State, now: State, id: NodeId) -> Bool {
 
 pub spec fn keeps_acceptances(was: State, now: State) -> Bool {
   every application: Application {
-    if was.is_accepted(application) { now.is_accepted(application) }
+    (if was.is_accepted(application) { now.is_accepted(application) })
+      and if was.is_withdrawn(application) { now.is_withdrawn(application) }
   }
 }
 
 spec fn keeps_submissions(was: State, now: State) -> Bool {
   every application: Application {
-    if was.was_submitted(application) { now.was_submitted(application) }
+    (if was.was_submitted(application) { now.was_submitted(application) })
+      and if was.was_recalled(application) { now.was_recalled(application) }
   }
 }
 
