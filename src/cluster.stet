@@ -279,9 +279,18 @@ pub fn Cluster.look_up(self, index: Index, key: Str) -> Lookup {
     }
   }
 
+  // One that's withdrawn never comes back.
+  claim if result is :found(shown) {
+    every application in shown { not @is_withdrawn(application) }
+  }
+
   owner = @layout.owner(index, key)
   proof safety.what_is_filed_is_accepted(@state(), @packets, owner)
-  proof if @nodes[owner].is_serving() { safety.what_is_accepted_is_held(@state(), @packets, owner) }
+  proof if @nodes[owner].is_serving() {
+    safety.what_is_accepted_is_held(@state(), @packets, owner)
+    safety.what_is_withdrawn_is_noted(@state(), @packets, owner)
+  }
+
   @nodes[owner].look_up(key)
 }
 

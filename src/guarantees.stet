@@ -45,9 +45,11 @@ pub proof fn a_serving_node_holds_the_accepted_records_that_belong_there(
   claim if stage is some(:filed | :leaving | :withdrawn) { belongs }
   claim if belongs { stage is some(:cleared | :filed | :leaving | :withdrawn) }
   claim if stage is some(:leaving | :withdrawn) { cluster.was_recalled(application) }
+  claim if belongs and cluster.is_withdrawn(application) { stage == :withdrawn }
 
   safety.what_is_filed_is_accepted(cluster.state(), cluster.packets, id)
   safety.what_is_accepted_is_held(cluster.state(), cluster.packets, id)
+  safety.what_is_withdrawn_is_noted(cluster.state(), cluster.packets, id)
 }
 
 // Once the cluster is quiet, nothing is left in progress, so a rebuilt partition is exact.
@@ -59,9 +61,17 @@ pub proof fn a_quiet_node_holds_exactly_the_accepted_records_that_belong_there(
   spec belongs =
     cluster.is_accepted(application) and cluster.layout.home(id.index, application) == id
 
-  require cluster.is_quiet(), cluster.nodes.has(id), not cluster.was_recalled(application)
+  require cluster.is_quiet(), cluster.nodes.has(id)
+  require cluster.is_withdrawn(application) or not cluster.was_recalled(application)
 
-  claim cluster.nodes[id].stage(application) == if belongs { :filed } else { none }
+  claim cluster.nodes[id].stage(application)
+    == if not belongs {
+      none
+    } else if cluster.is_withdrawn(application) {
+      :withdrawn
+    } else {
+      :filed
+    }
 
   a_serving_node_holds_the_accepted_records_that_belong_there(cluster, id, application)
 }
@@ -126,6 +136,16 @@ pub proof fn nothing_is_accepted_or_held_unless_it_was_handed_in(
   require not cluster.was_submitted(application)
   claim not cluster.is_accepted(application)
   claim every _, node in cluster.nodes { node.stage(application) is none }
+
+  safety.what_is_held_was_submitted(cluster.state(), cluster.packets, application)
+}
+
+pub proof fn nothing_is_withdrawn_unless_it_was_accepted_and_the_office_asked(
+  cluster: Cluster,
+  application: Application,
+) {
+  require cluster.is_withdrawn(application)
+  claim cluster.is_accepted(application) and cluster.was_recalled(application)
 
   safety.what_is_held_was_submitted(cluster.state(), cluster.packets, application)
 }

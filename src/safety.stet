@@ -6,11 +6,12 @@
 // - A node holds every application that has passed it and isn't doomed, or is rebuilding and will
 //   hold them all before it serves. So it's right when it finds a key free.
 //
-// It also says that every application in a node or a packet came from the office, and that a node
-// gives up on an index only while that index isn't whole. The last two parts use it to show what
-// the arrival of a packet gets done.
+// It also says that every application in a node or a packet came from the office, that a node
+// gives up on an index only while that index isn't whole, and that a withdrawal is never forgotten.
+// The last two parts use it to show what the arrival of a packet gets done.
 part safety/state, safety/sending, safety/crashing, safety/following, safety/restoring
 part safety/gaps
+part safety/notes
 part safety/submitting
 part safety/events
 part safety/consequences
@@ -39,6 +40,7 @@ pub spec fn is_safe(state: State, packets: [Packet]) -> Bool {
     and (every application: Application { is_remembered(state, packets, application) })
     and has_no_rivals(state, packets)
     and has_real_gaps(state)
+    and has_lasting_notes(state, packets)
 }
 
 // A node that has finished with a neighbor's answer knows that the neighbor ignores its past lives.

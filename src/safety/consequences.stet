@@ -75,7 +75,31 @@ pub proof fn what_clashes_is_only_reserved(
 pub proof fn what_is_held_was_submitted(state: State, packets: [Packet], application: Application) {
   require is_safe(state, packets)
   claim if state.is_accepted(application) { state.was_submitted(application) }
+  claim if state.is_withdrawn(application) {
+    state.is_accepted(application) and state.was_recalled(application)
+  }
+
   claim every _, node in state.nodes {
     if node.stage(application) is not none { state.was_submitted(application) }
+  }
+}
+
+pub proof fn what_is_withdrawn_is_noted(state: State, packets: [Packet], id: NodeId) {
+  require is_safe(state, packets), state.nodes.has(id), state.nodes[id].is_serving()
+  claim every application: Application {
+    if state.is_withdrawn(application) and id == state.layout.home(id.index, application) {
+      state.nodes[id].stage(application) == :withdrawn
+    }
+  }
+
+  unfold is_safe(state, packets)
+  unfold has_lasting_notes(state, packets)
+  prove state.is_serving(id)
+  prove every application: Application {
+    if state.is_withdrawn(application) and id == state.home(id.index, application) {
+      state.stage(id, application) == :withdrawn
+    }
+  } by {
+    prove is_noted(state, packets, application)
   }
 }

@@ -57,4 +57,5 @@ proof fn crash_is_safe(was: State, now: State, packets: [Packet], victim: NodeId
   prove every application: Application { is_remembered(now, packets, application) }
   prove has_no_rivals(now, packets)
   a_crash_keeps_gaps_real(was, now, victim)
+  a_crash_keeps_notes(was, now, packets, victim)
 }

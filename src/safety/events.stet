@@ -14,6 +14,7 @@ pub proof fn starting_is_safe(state: State) {
   }
 
   prove every id: NodeId, index: Index { not state.has_gap(id, index) }
+  prove has_lasting_notes(state, [])
 }
 
 pub proof fn replacing_is_safe(was: State, now: State, packets: [Packet], victim: NodeId) {
@@ -52,6 +53,7 @@ pub proof fn discarding_is_safe(state: State, packets: [Packet], position: Int, 
 
   claim is_safe(state, later)
 
+  sent_packets_respect_notes(state, packets)
   harmless_packets_are_safe(state, packets, later)
 }
 
@@ -171,6 +173,12 @@ proof fn stepping_is_safe(
   } else if step is :reserve {
     reserving_is_safe(was, now, packets, id.index, subject)
   } else if step is :publish | :withdraw | :confirm {
+    if position is some(at) and now.stage(id, subject) == :withdrawn {
+      a_new_note_lasts(was, now, packets, at, id.index, subject)
+    } else {
+      notes_stay(was, now, packets)
+    }
+
     promoting_is_safe(was, now, packets, id.index, subject)
   } else if position is some(at) {
     settling_is_safe(was, now, packets, at, id.index, subject, step)

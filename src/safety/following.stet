@@ -14,6 +14,7 @@ proof fn ignoring_is_safe(was: State, now: State, packets: [Packet]) {
   claim is_safe(now, packets) and keeps_acceptances(was, now)
 
   gaps_stay_real(was, now)
+  notes_stay(was, now, packets)
   prove is_fenced(now)
   prove every application: Application {
     now.is_accepted(application) == was.is_accepted(application)
@@ -87,6 +88,7 @@ proof fn reserving_is_safe(
   claim is_safe(now, packets) and keeps_acceptances(was, now)
 
   gaps_stay_real(was, now)
+  notes_stay(was, now, packets)
   prove is_fenced(now)
   prove every application: Application {
     now.is_accepted(application) == was.is_accepted(application)
@@ -158,6 +160,7 @@ proof fn settling_is_safe(
   prove is_honest(was, packets[position])
 
   gaps_stay_real(was, now)
+  notes_stay(was, now, packets)
   prove is_fenced(now)
   prove keeps_acceptances(was, now)
   prove every application: Application {
@@ -215,7 +218,7 @@ proof fn promoting_is_safe(
   spec stage = now.stage_at(here, subject)
 
   require is_safe(was, packets), moves_only(was, now, here, subject)
-  require was.is_accepted(subject), was_filed(stage)
+  require has_lasting_notes(now, packets), was.is_accepted(subject), was_filed(stage)
   require if has_left(stage) { was.was_recalled(subject) }
   require if here is :appointment { stage != :leaving }
   require if was.stage_at(here, subject) == :withdrawn { stage == :withdrawn }

@@ -92,4 +92,5 @@ proof fn restoring_is_safe(
   prove every application: Application { is_remembered_in_middle(now, packets, application) }
   prove has_no_rivals(now, packets)
   an_answer_keeps_gaps_real(was, now, arrived, answer)
+  an_answer_keeps_notes(was, now, packets, position, answer)
 }

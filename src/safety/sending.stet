@@ -5,6 +5,7 @@ part of safety
 spec fn is_harmless(state: State, packets: [Packet], packet: Packet) -> Bool {
   opaque
   is_honest(state, packet)
+    and respects_notes(state, packets, packet)
     and (every application: Application { is_complete(state, packets, packet, application) })
     and every application: Application, index: Index {
       if is_live(state, packet) and vouches_for(packet, application, index) {
@@ -17,6 +18,7 @@ proof fn harmless_packets_are_safe(state: State, packets: [Packet], later: [Pack
   require is_safe(state, packets), every packet in later { is_harmless(state, packets, packet) }
   claim is_safe(state, later)
 
+  other_packets_keep_notes(state, packets, later)
   prove every application: Application, index: Index {
     if has_passed(state, later, application, index) {
       has_passed(state, packets, application, index)
@@ -32,6 +34,7 @@ proof fn sending_is_safe(state: State, packets: [Packet], sent: [Packet]) {
   require is_safe(state, packets), every packet in sent { is_harmless(state, packets, packet) }
   claim is_safe(state, packets + sent)
 
+  sent_packets_respect_notes(state, packets)
   harmless_packets_are_safe(state, packets, packets + sent)
 }
 
@@ -61,6 +64,10 @@ proof fn a_step_is_harmless(
   prove every application: Application {
     state.stage(id, application) == state.nodes[id].stage(application)
   }
+
+  if packet.message is :chain(_, step) {
+    a_step_respects_notes(state, packets, packet, subject, step)
+  }
 }
 
 proof fn an_answer_is_harmless(state: State, packets: [Packet], id: NodeId, packet: Packet) {
@@ -82,6 +89,7 @@ proof fn an_answer_is_harmless(state: State, packets: [Packet], id: NodeId, pack
     }
 
     prove is_honest(state, packet)
+    an_answer_respects_notes(state, packets, packet, answer)
     prove every application: Application { is_complete(state, packets, packet, application) } by {
       if is_live(state, packet)
           and state.is_between_homes(packet, application)
