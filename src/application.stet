@@ -44,6 +44,14 @@ pub fn Application.key(self, index: Index) -> Str {
   }
 }
 
+// The two differ at most in their terms.
+pub spec fn Application.has_same_form(self, other: Application) -> Bool {
+  @receipt == other.receipt
+    and @case == other.case
+    and @household == other.household
+    and @appointment == other.appointment
+}
+
 pub fn Application.term(self, index: Index) -> Size {
   terms = @terms else return 0
   match index {

@@ -27,7 +27,7 @@ fn Trial.record(edit self, verdict: Verdict?) {
     some(:withdrawn(application)) => {
       expect @recalled.has(application)
       @withdrawn.add(application)
-      for index in @cluster.layout.unique { @ledger.end(index, application.tenure(index)) }
+      @ledger.free_keys(application, @cluster.layout.unique)
     }
   }
 }

@@ -7,7 +7,7 @@ test "ending a term moves on just that key, in just that index, and just once" {
     stamped = ledger.stamp(ada)
     expect Index.all.map(index => stamped.term(index)) == [0, term, 0]
     expect Application { ..stamped, terms: none } == ada
-    for _ in 0..2 { ledger.end(:household, stamped.tenure(:household)) }
+    for _ in 0..2 { ledger.free_keys(stamped, [:household]) }
   }
 
   expect ledger.stamp(form(2, 2, 2, 2)) == form(2, 2, 2, 2)

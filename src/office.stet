@@ -2,14 +2,31 @@
 part of simulator
 
 pub spec fn Simulator.has_verdict_on(self, application: Application) -> Bool {
-  any verdict in @verdicts { verdict.application() == application }
+  any verdict in @verdicts {
+    verdict is not :withdrawn(_) and verdict.application() == application
+  }
 }
 
-pub spec fn Simulator.has_applied(self, application: Application) -> Bool {
+// It has gone to the nodes, with these terms.
+pub spec fn Simulator.has_sent(self, application: Application) -> Bool {
   @waiting.has(application) or @has_verdict_on(application)
 }
 
-// This is what the last line of a run says.
+// It was handed in, whatever terms it has been given since.
+pub spec fn Simulator.has_applied(self, application: Application) -> Bool {
+  any other: Application {
+    other.has_same_form(application) and (@lobby.held.has(other) or @has_sent(other))
+  }
+}
+
+// The office has announced the withdrawal of an application with this key and term.
+spec fn Simulator.has_freed(self, index: Index, tenure: Tenure) -> Bool {
+  any verdict in @verdicts {
+    verdict is :withdrawn(leaver) and leaver.tenure(index) == tenure
+  }
+}
+
+// This is what the last line of a run says. A note isn't a record, so nothing lists or counts it.
 pub proof fn a_settled_run_holds_exactly_what_the_office_heard_was_accepted(
   simulator: Simulator,
   id: NodeId,
@@ -21,8 +38,22 @@ pub proof fn a_settled_run_holds_exactly_what_the_office_heard_was_accepted(
 
   require simulator.is_settled(), cluster.nodes.has(id)
 
-  claim simulator.has_verdict_on(application) == simulator.has_applied(application)
-  claim cluster.nodes[id].stage(application) == if belongs { :filed } else { none }
+  claim simulator.has_applied(application) == any other: Application {
+    other.has_same_form(application) and simulator.has_verdict_on(other)
+  }
+
+  claim cluster.nodes[id].stage(application)
+    == if not belongs {
+      none
+    } else if simulator.verdicts.has(:withdrawn(application)) {
+      :withdrawn
+    } else {
+      :filed
+    }
+
+  if cluster.is_withdrawn(application) {
+    nothing_is_withdrawn_unless_it_was_accepted_and_the_office_asked(cluster, application)
+  }
 
   a_quiet_node_holds_exactly_the_accepted_records_that_belong_there(cluster, id, application)
 
@@ -38,4 +69,55 @@ pub proof fn a_settled_run_holds_exactly_what_the_office_heard_was_accepted(
       a_rejected_application_is_never_visible(cluster, rejected, clash, :case, "")
     }
   }
+}
+
+// This holds at every moment, and only what's accepted is shown or announced. So neither happens to
+// a key's next holder before the last one's withdrawal is announced.
+pub proof fn a_unique_key_has_one_holder_at_a_time(
+  simulator: Simulator,
+  earlier: Application,
+  later: Application,
+  index: Index,
+) {
+  spec cluster = simulator.cluster
+
+  require cluster.is_accepted(earlier), cluster.is_accepted(later), earlier != later
+  require cluster.layout.unique.has(index), earlier.key(index) == later.key(index)
+  require earlier.term(index) <= later.term(index)
+
+  claim simulator.verdicts.has(:withdrawn(earlier))
+
+  accepted_applications_share_no_unique_key_in_one_term(cluster, earlier, later, index)
+  if not cluster.was_submitted(later) {
+    nothing_is_accepted_or_held_unless_it_was_handed_in(cluster, later)
+  }
+
+  // The earlier term has ended, and nobody else can have been its holder.
+  prove simulator.ledger.has_ended(index, earlier.tenure(index))
+  prove every verdict in simulator.verdicts {
+    if verdict is :withdrawn(leaver) and leaver.tenure(index) == earlier.tenure(index) {
+      leaver == earlier
+    }
+  } by {
+    if verdict is :withdrawn(leaver) and leaver != earlier {
+      nothing_is_withdrawn_unless_it_was_accepted_and_the_office_asked(cluster, leaver)
+      accepted_applications_share_no_unique_key_in_one_term(cluster, earlier, leaver, index)
+    }
+  }
+}
+
+// Whatever goes to the nodes after a withdrawal is announced can't be rejected because of it.
+pub proof fn a_withdrawal_frees_its_keys(
+  simulator: Simulator,
+  leaver: Application,
+  newcomer: Application,
+  index: Index,
+) {
+  require simulator.verdicts.has(:withdrawn(leaver))
+  claim not simulator.cluster.is_true(:rejected(simulator.ledger.stamp(newcomer), Clash {
+    index,
+    holder: leaver,
+  }))
+
+  prove simulator.has_freed(index, leaver.tenure(index))
 }

@@ -2,11 +2,13 @@
 part office
 
 import random
-import ./application { Application, Index, Verdict }
+import ./application { Application, Clash, Index, Tenure, Verdict }
 import ./cluster {
   Cluster, a_quiet_node_holds_exactly_the_accepted_records_that_belong_there,
   a_rejected_application_is_never_visible, no_partition_is_given_up_while_an_index_is_whole,
   nothing_is_accepted_or_held_unless_it_was_handed_in,
+  nothing_is_withdrawn_unless_it_was_accepted_and_the_office_asked,
+  accepted_applications_share_no_unique_key_in_one_term,
 }
 import ./event { Event }
 import ./layout { Layout, NodeId }
@@ -48,11 +50,50 @@ pub type Simulator {
 }
   claim every verdict in @verdicts { @cluster.is_true(verdict) }
   claim every application: Application {
-    if @cluster.was_submitted(application) { @has_applied(application) }
+    if @cluster.was_submitted(application) { @has_sent(application) }
+  }
+
+  claim every receipt, position in @decided {
+    position < @verdicts.size and @verdicts[position].application().receipt == receipt
+  }
+
+  // The nodes withdraw only what was asked for, and the office sees each such request through.
+  claim every application in @withdrawing {
+    @cluster.is_accepted(application) and @asked.has(application.receipt)
+  }
+  claim every application: Application {
+    if @cluster.was_recalled(application) {
+      @asked.has(application.receipt)
+        and (@withdrawing.has(application) or @verdicts.has(:withdrawn(application)))
+    }
+  }
+
+  claim every method {
+    every application: Application {
+      if (old @cluster).is_accepted(application) { @cluster.is_accepted(application) }
+    }
+  }
+
+  claim every method except [withdraw] { identical(@asked, old @asked) }
+
+  // A unique key's term ends when its holder's withdrawal is announced, and at no other time.
+  claim every application: Application {
+    if @has_sent(application) { @ledger.has_reached(application) }
+  }
+
+  claim every index: Index, tenure: Tenure {
+    @ledger.has_ended(index, tenure)
+      == (@cluster.layout.unique.has(index) and @has_freed(index, tenure))
   }
 
   // The office neither forgets an application nor makes one up.
-  claim every method except [apply] {
+  claim every method {
+    every application: Application {
+      if (old self).has_sent(application) { @has_sent(application) }
+    }
+  }
+
+  claim every method except [apply, admit] {
     every application: Application {
       @has_applied(application) == (old self).has_applied(application)
     }
@@ -84,7 +125,7 @@ pub fn Simulator.new(layout: Layout, faults: Faults, traces_packets: Bool = fals
 
 pub fn Simulator.apply(edit self, application: Application) {
   claim every other: Application {
-    @has_applied(other) == (other == application or (old self).has_applied(other))
+    @has_applied(other) == (other.has_same_form(application) or (old self).has_applied(other))
   }
 
   if not @lobby.hold(application) { @admit(application) }
@@ -156,19 +197,37 @@ fn Simulator.tick(edit self) {
     undecided = @waiting.keys()
     for application in undecided {
       // Without this, the proof needs a long search.
-      invariant every other in undecided { @has_applied(other) }
+      invariant every other in undecided { @has_sent(other) }
 
       @submit(application)
     }
 
-    for application in @withdrawing.keys() { @send_withdrawal(application) }
+    unconfirmed = @withdrawing.keys()
+    for application in unconfirmed {
+      invariant every other in unconfirmed {
+        @cluster.is_accepted(other) and @asked.has(other.receipt)
+      }
+
+      @send_withdrawal(application)
+    }
   }
 
-  while @lobby.take_ready() is some(application) { @admit(application) }
+  while @lobby.take_ready() is some(application) {
+    invariant every other: Application { @has_applied(other) == (old self).has_applied(other) }
+    invariant every other: Application {
+      if (old self).has_sent(other) { @has_sent(other) }
+    }
+
+    @admit(application)
+  }
 }
 
 // Sends the nodes an application that has no withdrawal left to wait for.
 fn Simulator.admit(edit self, application: Application) {
+  claim every other: Application {
+    @has_applied(other) == (other.has_same_form(application) or (old self).has_applied(other))
+  }
+
   stamped = @ledger.stamp(application)
   @waiting.add(stamped)
   @submit(stamped)
@@ -203,7 +262,7 @@ fn Simulator.deliver(edit self, position: Size) {
 }
 
 fn Simulator.submit(edit self, application: Application) {
-  proved require @has_applied(application)
+  proved require @has_sent(application)
 
   if @cluster.submit(application) is some(verdict) { @hear(verdict) }
 }
@@ -223,10 +282,9 @@ fn Simulator.hear(edit self, verdict: Verdict) {
 
 // This is called once for each request to withdraw, when both it and the verdict are in.
 fn Simulator.take_up_request(edit self, verdict: Verdict) {
-  proved require @cluster.is_true(verdict)
+  proved require @cluster.is_true(verdict) and @asked.has(verdict.application().receipt)
 
   if verdict is :accepted(application) {
-    @withdrawing.add(application)
     @send_withdrawal(application)
   } else {
     Observer.note(@now, :ignored(verdict.application().receipt, :was_rejected))
@@ -235,18 +293,23 @@ fn Simulator.take_up_request(edit self, verdict: Verdict) {
 }
 
 fn Simulator.send_withdrawal(edit self, application: Application) {
-  proved require @cluster.is_accepted(application)
+  proved require @cluster.is_accepted(application) and @asked.has(application.receipt)
 
+  @withdrawing.add(application)
   if @cluster.withdraw(application) is some(:withdrawn(done)) { @finish_withdrawal(done) }
 }
 
 fn Simulator.finish_withdrawal(edit self, application: Application) {
   proved require @cluster.is_withdrawn(application)
 
+  proof if not @cluster.was_submitted(application) {
+    nothing_is_accepted_or_held_unless_it_was_handed_in(@cluster, application)
+  }
+
   if not @withdrawing.swap_remove(application) { return }
   @verdicts.push(:withdrawn(application))
   Observer.note(@now, :decided(:withdrawn(application)))
-  for index in @cluster.layout.unique { @ledger.end(index, application.tenure(index)) }
+  @ledger.free_keys(application, @cluster.layout.unique)
   @lobby.close_request(application)
 }
 

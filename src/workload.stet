@@ -86,6 +86,10 @@ data LateWithdrawal { application: Application, earliest: i128 }
 
 // Any application is as likely to be picked as another. Every other pick is withdrawn at once.
 fn WithdrawalPlan.consider(edit self, application: Application, edit simulator: Simulator) {
+  claim if (old simulator).cluster.has_whole_index() {
+    succeeds and simulator.cluster.has_whole_index()
+  }
+
   if @rng.below(@last_receipt - application.receipt + 1) >= @wanted - @picked { return }
   @picked += 1
   if @picked % 2 == 1 { return @ask(application, edit simulator) }
@@ -96,6 +100,10 @@ fn WithdrawalPlan.consider(edit self, application: Application, edit simulator: 
 }
 
 fn WithdrawalPlan.ask_for_those_due(edit self, receipt: Int, edit simulator: Simulator) {
+  claim if (old simulator).cluster.has_whole_index() {
+    succeeds and simulator.cluster.has_whole_index()
+  }
+
   for late in @due.swap_remove(receipt) else [] {
     while simulator.now < late.earliest or not simulator.has_decided(late.application.receipt) {
       simulator.wait(1)
