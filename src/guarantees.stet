@@ -146,6 +146,4 @@ pub proof fn nothing_is_withdrawn_unless_it_was_accepted_and_the_office_asked(
 ) {
   require cluster.is_withdrawn(application)
   claim cluster.is_accepted(application) and cluster.was_recalled(application)
-
-  safety.what_is_held_was_submitted(cluster.state(), cluster.packets, application)
 }

@@ -88,6 +88,8 @@ pub proof fn a_unique_key_has_one_holder_at_a_time(
   claim simulator.verdicts.has(:withdrawn(earlier))
 
   accepted_applications_share_no_unique_key_in_one_term(cluster, earlier, later, index)
+
+  // The office sent the later one, so its term has begun.
   if not cluster.was_submitted(later) {
     nothing_is_accepted_or_held_unless_it_was_handed_in(cluster, later)
   }
@@ -101,6 +103,8 @@ pub proof fn a_unique_key_has_one_holder_at_a_time(
   } by {
     if verdict is :withdrawn(leaver) and leaver != earlier {
       nothing_is_withdrawn_unless_it_was_accepted_and_the_office_asked(cluster, leaver)
+
+      // A term has only one holder.
       accepted_applications_share_no_unique_key_in_one_term(cluster, earlier, leaver, index)
     }
   }

@@ -302,10 +302,6 @@ fn Simulator.send_withdrawal(edit self, application: Application) {
 fn Simulator.finish_withdrawal(edit self, application: Application) {
   proved require @cluster.is_withdrawn(application)
 
-  proof if not @cluster.was_submitted(application) {
-    nothing_is_accepted_or_held_unless_it_was_handed_in(@cluster, application)
-  }
-
   if not @withdrawing.swap_remove(application) { return }
   @verdicts.push(:withdrawn(application))
   Observer.note(@now, :decided(:withdrawn(application)))

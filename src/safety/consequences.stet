@@ -92,14 +92,6 @@ pub proof fn what_is_withdrawn_is_noted(state: State, packets: [Packet], id: Nod
     }
   }
 
-  unfold is_safe(state, packets)
   unfold has_lasting_notes(state, packets)
   prove state.is_serving(id)
-  prove every application: Application {
-    if state.is_withdrawn(application) and id == state.home(id.index, application) {
-      state.stage(id, application) == :withdrawn
-    }
-  } by {
-    prove is_noted(state, packets, application)
-  }
 }

@@ -34,7 +34,6 @@ proof fn crash_is_safe(was: State, now: State, packets: [Packet], victim: NodeId
   require is_safe(was, packets), is_crash(was, now, victim)
   claim is_safe(now, packets)
 
-  unfold is_safe(was, packets)
   prove is_fenced(now)
   prove every packet in packets {
     if is_live(now, packet) { is_live(was, packet) }
@@ -55,7 +54,7 @@ proof fn crash_is_safe(was: State, now: State, packets: [Packet], victim: NodeId
 
   prove every application: Application { is_placed(now, application) }
   prove every application: Application { is_remembered(now, packets, application) }
-  prove has_no_rivals(now, packets)
+
   a_crash_keeps_gaps_real(was, now, victim)
   a_crash_keeps_notes(was, now, packets, victim)
 }

@@ -53,7 +53,6 @@ pub proof fn discarding_is_safe(state: State, packets: [Packet], position: Int, 
 
   claim is_safe(state, later)
 
-  sent_packets_respect_notes(state, packets)
   harmless_packets_are_safe(state, packets, later)
 }
 

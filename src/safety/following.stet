@@ -99,9 +99,6 @@ proof fn reserving_is_safe(
   }
 
   prove every packet in packets { is_honest(now, packet) }
-  prove every index: Index {
-    if Int(index) < Int(here) { has_passed(was, packets, subject, index) }
-  }
 
   prove every application: Application, index: Index {
     if has_passed(now, packets, application, index) {
@@ -138,8 +135,6 @@ proof fn reserving_is_safe(
   prove every other: Application {
     if are_rivals(was.layout, here, subject, other) { not needs_key(was, packets, other, here) }
   }
-
-  prove has_no_rivals(now, packets)
 }
 
 proof fn settling_is_safe(

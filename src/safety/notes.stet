@@ -103,28 +103,10 @@ spec fn respects_notes(state: State, packets: [Packet], packet: Packet) -> Bool 
   }
 }
 
-proof fn sent_packets_respect_notes(state: State, packets: [Packet]) {
-  require has_lasting_notes(state, packets)
-  claim every packet in packets { respects_notes(state, packets, packet) }
-
-  unfold has_lasting_notes(state, packets)
-}
-
 proof fn other_packets_keep_notes(state: State, packets: [Packet], later: [Packet]) {
   require has_lasting_notes(state, packets)
   require every packet in later { respects_notes(state, packets, packet) }
   claim has_lasting_notes(state, later)
-
-  unfold has_lasting_notes(state, packets)
-  prove every application: Application {
-    if is_confirmed(state, later, application) { is_confirmed(state, packets, application) }
-  }
-
-  prove every packet in later {
-    every application: Application { is_true_to_notes(state, later, packet, application) }
-  }
-
-  prove every application: Application { is_noted(state, later, application) }
 }
 
 proof fn a_step_respects_notes(
@@ -164,8 +146,6 @@ proof fn an_answer_respects_notes(
 
   claim respects_notes(state, packets, packet)
 
-  unfold has_lasting_notes(state, packets)
-
   // Every packet that's still live between them was sent by the household node's present life.
   prove every application: Application {
     if packet.to.index is :appointment
@@ -175,16 +155,12 @@ proof fn an_answer_respects_notes(
       state.stage(packet.from, application) == :withdrawn
     }
   } by {
-    prove is_remembered_at_end(state, packets, application, :appointment)
-    prove is_noted(state, packets, application)
     prove every other in packets {
       if is_live(state, other) and tells_of_note(other, application) {
         state.stage(packet.from, application) == :withdrawn
       }
     }
   }
-
-  prove every application: Application { is_true_to_notes(state, packets, packet, application) }
 }
 
 // No node gains or loses a note.
@@ -204,16 +180,6 @@ proof fn notes_stay(was: State, now: State, packets: [Packet]) {
   prove every packet in packets {
     if is_live(now, packet) { is_live(was, packet) }
   }
-
-  prove every application: Application {
-    if is_confirmed(now, packets, application) { is_confirmed(was, packets, application) }
-  }
-
-  prove every packet in packets {
-    every application: Application { is_true_to_notes(now, packets, packet, application) }
-  }
-
-  prove every application: Application { is_noted(now, packets, application) }
 }
 
 proof fn a_new_note_lasts(
@@ -236,7 +202,6 @@ proof fn a_new_note_lasts(
   )
   claim has_lasting_notes(now, packets)
 
-  unfold has_lasting_notes(was, packets)
   prove is_honest(was, packets[position])
     and is_true_to_notes(was, packets, packets[position], subject)
   prove every application: Application {
@@ -248,7 +213,6 @@ proof fn a_new_note_lasts(
     if is_live(now, packet) { is_live(was, packet) }
   }
 
-  prove here is :appointment or is_confirmed(was, packets, subject)
   prove every application: Application {
     if is_confirmed(now, packets, application) {
       is_confirmed(was, packets, application) or (application == subject and here is :appointment)
@@ -266,19 +230,12 @@ proof fn a_new_note_lasts(
   prove every packet in packets {
     every application: Application { is_true_to_notes(now, packets, packet, application) }
   }
-
-  prove every application: Application { is_noted(now, packets, application) }
 }
 
 proof fn a_crash_keeps_notes(was: State, now: State, packets: [Packet], victim: NodeId) {
   require is_fenced(was), has_lasting_notes(was, packets), is_crash(was, now, victim)
   require every packet in packets { is_honest(was, packet) }
   claim has_lasting_notes(now, packets)
-
-  unfold has_lasting_notes(was, packets)
-  prove every packet in packets {
-    if is_live(now, packet) { is_live(was, packet) }
-  }
 
   prove every application: Application {
     if is_confirmed(now, packets, application) { is_confirmed(was, packets, application) }
@@ -287,8 +244,6 @@ proof fn a_crash_keeps_notes(was: State, now: State, packets: [Packet], victim: 
   prove every packet in packets {
     every application: Application { is_true_to_notes(now, packets, packet, application) }
   }
-
-  prove every application: Application { is_noted(now, packets, application) }
 }
 
 proof fn an_answer_keeps_notes(
@@ -305,7 +260,6 @@ proof fn an_answer_keeps_notes(
   require is_restoring(was, now, packets[position].from, packets[position].to, answer)
   claim has_lasting_notes(now, packets)
 
-  unfold has_lasting_notes(was, packets)
   arrived = packets[position]
   prove is_honest(was, arrived)
   prove every application: Application { is_true_to_notes(was, packets, arrived, application) }
@@ -347,6 +301,4 @@ proof fn an_answer_keeps_notes(
       or (is_noted_from(now, packets, application, :case)
         and is_noted_from(now, packets, application, :appointment))
   }
-
-  prove every application: Application { is_noted(now, packets, application) }
 }

@@ -34,7 +34,6 @@ proof fn sending_is_safe(state: State, packets: [Packet], sent: [Packet]) {
   require is_safe(state, packets), every packet in sent { is_harmless(state, packets, packet) }
   claim is_safe(state, packets + sent)
 
-  sent_packets_respect_notes(state, packets)
   harmless_packets_are_safe(state, packets, packets + sent)
 }
 
@@ -59,7 +58,6 @@ proof fn a_step_is_harmless(
   require id == state.home(id.index, subject), is_believable(state, id.index, subject, heard)
   claim is_harmless(state, packets, packet)
 
-  unfold is_safe(state, packets)
   prove state.is_serving(id)
   prove every application: Application {
     state.stage(id, application) == state.nodes[id].stage(application)
@@ -75,11 +73,7 @@ proof fn an_answer_is_harmless(state: State, packets: [Packet], id: NodeId, pack
   require state.nodes[id].may_answer(packet), state.are_linked(id, packet.to)
   claim is_harmless(state, packets, packet)
 
-  unfold is_safe(state, packets)
   if packet.message is :answer(life, answer) {
-    prove if id.index is :household { state.is_serving(id) }
-    prove packet.sender_life == state.known_life(id, id) and life == state.known_life(id, packet.to)
-    prove (answer is none) == state.awaits(id, packet.to)
     prove every application: Application {
       state.stage(id, application) == state.nodes[id].stage(application)
     }
@@ -88,7 +82,6 @@ proof fn an_answer_is_harmless(state: State, packets: [Packet], id: NodeId, pack
       is_honest_copy(state, packet, application, stage_in(answer, application))
     }
 
-    prove is_honest(state, packet)
     an_answer_respects_notes(state, packets, packet, answer)
     prove every application: Application { is_complete(state, packets, packet, application) } by {
       if is_live(state, packet)
