@@ -112,6 +112,7 @@ pub type Simulator {
 
 pub fn Simulator.new(layout: Layout, faults: Faults, traces_packets: Bool = false) -> Simulator {
   claim result.cluster.layout == layout and result.cluster.has_whole_index()
+  claim result.asked.is_empty()
   claim every application: Application { not result.has_applied(application) }
 
   Simulator {
@@ -132,6 +133,10 @@ pub fn Simulator.apply(edit self, application: Application) {
 }
 
 pub fn Simulator.withdraw(edit self, application: Application) {
+  claim every receipt: Int {
+    @asked.has(receipt) == (receipt == application.receipt or (old @asked).has(receipt))
+  }
+
   if not @asked.add(application.receipt) {
     Observer.note(@now, :ignored(application.receipt, :asked_already))
     return
