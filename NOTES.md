@@ -32,7 +32,7 @@
 - A bad script prints nothing on standard output. Only its first bad line is named, counting by LF, and a control character comes before any other mistake in that line. A script that isn't UTF-8 is refused as that, with no line.
 - A request to withdraw an application that has no verdict stays at the office until it has one. Only the first request for an application counts, even if that one is ignored.
 - An application that's handed in after a `withdraw` line, and shares a unique key with the one being withdrawn, waits at the office until that request is done or ignored. No node lists it meanwhile.
-- An application that reached the nodes before a `withdraw` line never gets a unique key of the one that's withdrawn. It's rejected, perhaps after the `withdrew` line.
+- An application that went to the nodes before a holder's `withdrew` line never gets that holder's unique key after it. It's rejected, perhaps after that line.
 - A lookup says "not known yet" while its node is rebuilding, or has a cleared copy under that key. It leaves out a copy that's `leaving`, which a crash can make visible again until the `withdrew` line.
 - A `crashed` or `rebuilt` line counts only the node's filed copies as records, and gives any others as "in progress". Those include an accepted application's copy that isn't published yet, and one that's `leaving`.
 - Nodes keep a note of each withdrawn application for good. `show`, `crashed` and `rebuilt` leave the notes out.

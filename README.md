@@ -28,25 +28,30 @@ Each line begins with the tick at which it happened:
 To watch every packet, or to have a busy day made up for you:
 
     echo 'apply C1 H1 A1' | tmp/main run --trace
-    tmp/main random --applications 1000 --crashes 20 --loss 30 --seed 7
+    tmp/main random --applications 1000 --withdrawals 100 --crashes 20 --loss 30 --seed 7
 
 `--nodes N` sets the number of nodes in each index, from 1 to 1,000,000. Case numbers and appointment references are unique, unless you name other indexes with `--unique`. `--no-ticks` leaves out the ticks, so that you can compare runs with different seeds or losses. `--help` has the rest.
 
 | A script's line | What it does |
 |-|-|
 | `apply C1 H1 A1` | Hands in an application, and doesn't wait for its verdict |
+| `withdraw #1` | Asks to withdraw an earlier application, and doesn't wait |
 | `crash household/0` | Wipes a node, which then starts to rebuild |
 | `find household H1` | Looks a key up in `case`, `household` or `appointment` |
 | `wait 10` | Lets some ticks pass |
-| `settle` | Waits until everything is decided and rebuilt, as the end of a script does too |
+| `settle` | Waits until everything is decided, withdrawn and rebuilt, as the end of a script does too |
 | `show` | Prints what every node holds |
 | `# …` | Is a comment |
+
+A withdrawal comes after its application's verdict. It prints `withdrew #1 (C1 H1 A1)` when it's done, or an `ignored` line if the application was rejected or the request is a second one. An application that's handed in after the `withdraw` line waits for the keys, so this moves an appointment:
+
+    printf 'apply C1 H1 A1\nwithdraw #1\napply C1 H1 A2\n' | tmp/main run
 
 A script is refused if it has a control character (U+0000 to U+001F, or U+007F to U+009F), even in a comment or a blank line. The exceptions are a tab, an LF, and a CR just before an LF.
 
 The program exits with 1 if crashes overlap in all three indexes so that a partition can't be rebuilt, with 2 for a bad option or script, and with 102 if memory runs out.
 
-A million applications take about 20 seconds and 1.6 GB of memory. Idle nodes don't slow a run down, but `--nodes 1000000` needs over 2 GB. Each crash sends a packet to every neighbor, so 5,000 crashes in one tick with `--nodes 1000` need about 1 GB.
+A million applications take about 20 seconds and 1.6 GB of memory, and withdrawing them all takes about two and a half times as long and 1.8 GB. Idle nodes don't slow a run down, but `--nodes 1000000` needs about 2.5 GB. Each crash sends a packet to every neighbor, so 5,000 crashes in one tick with `--nodes 1000` need about 1 GB.
 
 Two kinds of run are slow, because nodes neither remember rejections nor queue those who wait for a key:
 - At `--loss 99`, a thousand applications take about a minute. A rejection by the appointment node has to get through three hops in a row, which takes about 20 million ticks.
@@ -59,35 +64,46 @@ Two kinds of run are slow, because nodes neither remember rejections nor queue t
     clear        FILED      <-    cleared      <-
     publish                 ->    FILED        ->     FILED
 
+    withdraw     leaving    ->    leaving      ->     a note
+    confirm      a note     <-    a note       <-
+
 An application is accepted when its case node files it, and only filed copies are visible. If a unique key belongs to an accepted application, a rejection travels back and releases the reservations. If the key is only reserved, the newcomer waits.
+
+An application is withdrawn when its case node has only a note of it. Notes are kept for good, and are rebuilt like copies, so no late packet can bring it back.
+
+Each key has a series of *terms*, and the nodes give a unique key to just one application in each term. When the office announces a withdrawal, it begins the next term of each of that application's unique keys. It marks each application with the present terms as it sends it to the nodes, after holding it back for any earlier withdrawal that will free one of its keys. So a late packet of a rejected application still asks for the old term, and meets the note.
 
 A crashed node at once asks all the nodes of the neighboring indexes for its copies. From then on they ignore whatever it sent before the crash.
 
-src/node.stet and src/rebuild.stet have a node's rules, src/cluster.stet joins the nodes, and src/simulator.stet adds time and faults.
+src/node.stet and src/rebuild.stet have a node's rules, src/cluster.stet joins the nodes, and src/simulator.stet adds time and faults. It also plays the office, with src/ledger.stet for the terms and src/lobby.stet for those who wait.
 
 ## What's proved
 
-These hold for any number of nodes, any choice of unique keys, and any series of crashes and of lost, repeated or reordered packets. An index is *whole* while none of its nodes is rebuilding or lost. A cluster is *quiet* when every index is whole and no packet or application is in progress.
+These hold for any number of nodes, any choice of unique keys, and any series of crashes and of lost, repeated or reordered packets. An index is *whole* while none of its nodes is rebuilding or lost. A cluster is *quiet* when every index is whole and no packet, application or withdrawal is in progress. An application that's withdrawn still counts as *accepted*, and a *record* is one that's accepted and not withdrawn.
 
 **What never goes wrong** (src/guarantees.stet and src/cluster.stet, with the argument in src/safety.stet)
-- No two accepted applications share a key that's declared unique.
-- A rejected application is never accepted, and no lookup ever shows it.
-- All that a node can have of a rejected application is a reservation, which `show` may list for a while after the verdict. A quiet cluster has none. There, a key is taken only if an accepted application has it, and every lookup answers.
-- Nobody is rejected unless an accepted application has one of their unique keys.
-- Nothing is accepted, rejected or held unless it was handed in.
-- An acceptance is never taken back. A lookup that answers gives exactly the accepted applications with that key.
-- From the moment that a rebuild ends, the partition holds every accepted record that belongs there, and has filed no other. For a while, some accepted records may still be hidden, so that a lookup says "not known yet". It may also have hidden copies of undecided applications, and reservations of rejected ones. In a quiet cluster it has exactly the accepted records, all filed.
+- No two accepted applications share a unique key in the same term. See the simulator, below, for when a term ends.
+- A rejected application is never accepted, and no lookup ever shows it, even if the one that it clashed with is withdrawn.
+- A withdrawn application never comes back. No lookup shows it, and each of its nodes that's serving has only a note of it.
+- All that a node can have of a rejected application is a reservation, which `show` may list for a while after the verdict. A quiet cluster has none. There, a key is taken in a term only if an accepted application has it in that term, and every lookup answers.
+- Nobody is rejected unless an accepted application has one of their unique keys in the same term.
+- Nothing is accepted, rejected or held unless it was handed in, and nothing is withdrawn unless it was accepted and the office asked.
+- Only a withdrawal takes an acceptance back. A lookup that answers gives exactly the records with that key, except that it may leave out one that's being withdrawn.
+- From the moment that a rebuild ends, the partition holds every record that belongs there, and has filed no other. One that's being withdrawn may be `leaving`, or a note already. For a while, some records may still be hidden, so that a lookup says "not known yet". It may also have hidden copies of undecided applications, and reservations of rejected ones. In a quiet cluster it has exactly the records, all filed, and the notes.
 - No partition is given up while an index is whole, and only its own crash stops a node from serving.
 
 **What gets done** (src/progress.stet and src/node_duties.stet)
 
-A serving node's timer sends a reminder for each reserved or cleared copy that it has, and the list of timers to fire leaves out no node with a reminder to send. The rest is proved of one short stretch in which nothing else happens: no packet that it needs is lost, and no node crashes. It may follow any earlier faults. The first two points below need the application's three nodes to be serving, with no rival of it in progress, as in a quiet cluster.
-- A new application has its verdict after at most four deliveries. It's accepted unless an accepted application has one of its unique keys, and if it's rejected, it leaves no reservation.
+A serving node's timer sends a reminder for each reserved, cleared or leaving copy that it has, and the list of timers to fire leaves out no node with a reminder to send. The rest is proved of one short stretch in which nothing else happens: no packet that it needs is lost, and no node crashes. It may follow any earlier faults. The first two points below need the application's three nodes to be serving, with no rival of it in progress, as in a quiet cluster.
+- A new application has its verdict after at most four deliveries. It's accepted unless an accepted application has one of its unique keys in the same term, and if it's rejected, it leaves no reservation.
 - One reminder and at most four deliveries release all that a rejected application still holds.
 - While an index is whole, one request to each neighbor rebuilds a household node. Once the household index is whole, the same rebuilds any other node.
 
 **The simulator** (src/simulator.stet, src/office.stet and src/workload.stet)
-- Every acceptance in the office's list is real, and every rejection names an accepted application that has the same unique key. When a run has settled, everybody has a verdict, and the partitions hold exactly the applications that the list says were accepted.
+- A unique key has one holder at a time. Its next holder isn't accepted, and so can't be shown or announced, until the last one's withdrawal is in the office's list.
+- An application that goes to the nodes after a withdrawal is in that list is never rejected because of the withdrawn one. Holding it back until then is only tested.
+- The office asks the nodes to withdraw only what it was asked to.
+- Every acceptance and withdrawal in the office's list is real, and every rejection names an accepted application that has the same unique key. When a run has settled, everybody has a verdict, and the partitions hold exactly the applications that the list says were accepted, with only a note of those that it says were withdrawn.
 - At the tick of its crash, a node sends a request to every node that it needs an answer from.
 - A run doesn't stop for a lost partition while an index is whole, and `random` never stops for one, however many crashes it makes up.
 
@@ -95,12 +111,13 @@ A serving node's timer sends a reminder for each reserved or cleared copy that i
 
 ## What's only tested
 
-- That a whole run finishes: with applications racing and packets still being lost, everybody gets a verdict, every reservation of a rejected application is released and every rebuild ends, as long as one index is whole.
-- That nobody's verdict is announced twice.
+- That a whole run finishes: with applications racing and packets still being lost, everybody gets a verdict, every reservation of a rejected application is released, and every withdrawal and every rebuild ends, as long as one index is whole.
+- That nobody's verdict or withdrawal is announced twice, and that each request to withdraw gets its one line.
+- That an application waits for just the earlier withdrawals that share a unique key with it, and so is never rejected because of one of them.
 - That the simulator fires the timers every 20 ticks, and spends no time on idle nodes.
 - Reading options and scripts, the simulator's clock, the rates of lost and repeated packets, the variety of a made-up day, and how evenly keys are spread.
 - All that's printed, and the exit codes. Generated scripts are judged against the spec's rules by their output alone.
 
 ## What's checked at run time
 
-Each run that finishes also checks the partitions against the office's list of verdicts. It panics if they differ, a reservation is left, a unique key is shared or a rejection has no grounds.
+Each run that finishes also checks the partitions against the office's list of verdicts, leaving out what was withdrawn. It panics if they differ, a reservation is left, a unique key had two holders at once or a rejection has no grounds.
