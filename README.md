@@ -51,7 +51,7 @@ A script is refused if it has a control character (U+0000 to U+001F, or U+007F t
 
 The program exits with 1 if crashes overlap in all three indexes so that a partition can't be rebuilt, with 2 for a bad option or script, and with 102 if memory runs out.
 
-A million applications take about 20 seconds and 1.6 GB of memory, and withdrawing them all takes about two and a half times as long and 1.8 GB. Idle nodes don't slow a run down, but `--nodes 1000000` needs about 2.5 GB. Each crash sends a packet to every neighbor, so 5,000 crashes in one tick with `--nodes 1000` need about 1 GB.
+A million applications take about 20 seconds and 1.3 GB of memory, and withdrawing them all takes about two and a half times as long and 1.8 GB. Idle nodes don't slow a run down, but `--nodes 1000000` needs about 2.4 GB. Each crash sends a packet to every neighbor, so 5,000 crashes in one tick with `--nodes 1000` need about 1 GB.
 
 Two kinds of run are slow, because nodes neither remember rejections nor queue those who wait for a key:
 - At `--loss 99`, a thousand applications take about a minute. A rejection by the appointment node has to get through three hops in a row, which takes about 20 million ticks.

@@ -2,7 +2,6 @@
 import ./application { Application, Index, Verdict }
 import ./cluster { Cluster }
 import ./layout { Layout, NodeId }
-import ./partition { Copies }
 
 // Those that were later withdrawn count as accepted too.
 pub data Tally { accepted: Int, rejected: Int, withdrawn: Int = 0 }
@@ -59,15 +58,20 @@ fn check_rejections(layout: Layout, accepted: Set<Application>, verdicts: [Verdi
 }
 
 // This also finds a reservation that was never released.
-fn check_partitions(cluster: Cluster, accepted: Set<Application>) {
-  var expected: Map<NodeId, Copies> = Map.of(cluster.layout.nodes(), id => (id, Map()))
-  for application in accepted {
-    for index in Index.all {
-      expected[cluster.layout.home(index, application)][application] = :filed
-    }
+fn check_partitions(cluster: Cluster, records: Set<Application>) {
+  var counts = Map<NodeId, Int>()
+  for application in records {
+    for index in Index.all { counts.increment(cluster.layout.home(index, application)) }
   }
 
-  for id, copies in expected {
-    if cluster.nodes[id].partition.copies() != copies { fail Violation.wrong_contents(id) }
+  for id in cluster.layout.nodes() {
+    copies = cluster.nodes[id].partition.copies()
+    all_belong = copies.all((held, stage) => {
+      stage is :filed and records.has(held) and cluster.layout.home(id.index, held) == id
+    })
+
+    if not all_belong or copies.size != (counts.get(id) else 0) {
+      fail Violation.wrong_contents(id)
+    }
   }
 }

@@ -39,6 +39,7 @@ test "a groundless rejection is found" {
 test "a missing record, an extra one and a leftover reservation are found" {
   var cluster = cluster_with_ada()
   expect audit(cluster, [:accepted(ada), :accepted(relative)]) fails :wrong_contents(case_node)
+  expect audit(cluster, [:accepted(relative)]) fails :wrong_contents(case_node)
   expect audit(cluster, []) fails :wrong_contents(case_node)
   _ = cluster.submit(relative)
   expect audit(cluster, [:accepted(ada)]) fails :wrong_contents(case_node)
