@@ -1,7 +1,7 @@
 # Notes
 
 ## Open questions
-- **Should `--no-ticks` keep the indent of a traced packet's line?** It doesn't, since those spaces are next to the tick too. The alternative is to begin such a line with two spaces.
+- **Should an index with a node that's rebuilding ever answer for another?** It doesn't, since the missing node may have had a record with that key. For a unique key whose holder is on one of its serving nodes, it could answer, but the lookup goes on to the next index instead.
 
 ## Rules that must always hold
 1. A key that's declared unique has one holder at a time. Its next holder is never shown or announced as accepted before the last one's `withdrew` line.
@@ -15,6 +15,8 @@
 9. A crashed node starts to rebuild at once, and serves nobody until it has every accepted record that belongs there.
 10. A script is either refused whole or has every command played, unless a partition is lost.
 11. A withdrawn application never comes back, whatever crashes or late packets follow.
+12. A lookup whose own node is serving is answered by that node alone, and is no slower for there being other indexes to try.
+13. Looking a key up changes nothing. It sends no packet and takes no time, so every other line of a run is the same without it.
 
 ## Other rules
 - Case numbers and appointment references are unique by default, and household codes aren't, since a household may apply more than once.
@@ -33,10 +35,13 @@
 - A request to withdraw an application that has no verdict stays at the office until it has one. Only the first request for an application counts, even if that one is ignored.
 - An application that's handed in after a `withdraw` line, and shares a unique key with the one being withdrawn, waits at the office until that request is done or ignored. No node lists it meanwhile.
 - An application that went to the nodes before a holder's `withdrew` line never gets that holder's unique key after it. It's rejected, perhaps after that line.
-- A lookup says "not known yet" while its node is rebuilding, or has a cleared copy under that key. It leaves out a copy that's `leaving`, which a crash can make visible again until the `withdrew` line.
+- A lookup says "not known yet" if its node is serving and has a cleared copy under that key. No other index is tried then.
+- While its node is rebuilding, a lookup is answered by the first other index, in the order case, household, appointment, that's whole and has no cleared copy with that key. If there's none, it says "not known yet", with no `via`.
+- A lookup leaves out a copy that's `leaving` in the index that answers. Until the `withdrew` line, another index may still show it, and a crash can make it visible again.
 - A `crashed` or `rebuilt` line counts only the node's filed copies as records, and gives any others as "in progress". Those include an accepted application's copy that isn't published yet, and one that's `leaving`.
 - Nodes keep a note of each withdrawn application for good. `show`, `crashed` and `rebuilt` leave the notes out.
 - A traced answer gives the size of its packet, so its "records" include copies in progress and notes.
+- `--no-ticks` drops the indent of a traced packet's line too.
 - The office talks to nodes directly, so only packets between nodes are lost or delayed.
 - At every 20th tick of the run, the nodes and the office repeat whatever hasn't been answered, however lately it was sent.
 - A run stops when a node learns that it can't be rebuilt, which is some ticks after the last crash. The script goes on until then.
