@@ -271,7 +271,7 @@ pub fn Cluster.can_spare(self, id: NodeId) -> Bool {
 pub fn Cluster.look_up(self, index: Index, key: Str) -> Lookup {
   // An answer has exactly the accepted applications with this key, but may leave out one that the
   // office has asked to withdraw.
-  claim if result is :found(shown) {
+  claim if result is :found(shown, _) {
     every application: Application {
       if shown.has(application) or not @was_recalled(application) {
         shown.has(application) == (@is_accepted(application) and application.key(index) == key)
@@ -280,7 +280,7 @@ pub fn Cluster.look_up(self, index: Index, key: Str) -> Lookup {
   }
 
   // One that's withdrawn never comes back.
-  claim if result is :found(shown) {
+  claim if result is :found(shown, _) {
     every application in shown { not @is_withdrawn(application) }
   }
 

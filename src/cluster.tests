@@ -60,7 +60,7 @@ fn Trial.check_rules(edit self) {
   for index in Index.all {
     for application in @submitted {
       key = application.key(index)
-      :found(shown) = @cluster.look_up(index, key) else continue
+      :found(shown, _) = @cluster.look_up(index, key) else continue
       expect shown.all(each_shown => each_shown.key(index) == key)
       if @accepted.has(application) and not @recalled.has(application) {
         expect shown.has(application)

@@ -31,8 +31,11 @@ pub fn Event.describe(self) -> Text {
     :ignored(receipt, excuse) => "ignored  withdraw #{receipt}: {excuse.text}"
     :crashed(id, copies) => "crashed  {id}, losing {count_copies(copies)}"
     :rebuilt(id, copies) => "rebuilt  {id} with {count_copies(copies)}"
-    :looked_up(index, key, :found(applications)) =>
-      "lookup   {index.name} {key}: {listing(by_receipt(applications).map(found => "{found}"))}"
+    :looked_up(index, key, :found(applications, via)) => {
+      source = if via is some(other) { " via {other.name}" } else { "" }
+      entries = by_receipt(applications).map(found => "{found}")
+      "lookup   {index.name} {key}{source}: {listing(entries)}"
+    }
     :looked_up(index, key, :in_doubt) => "lookup   {index.name} {key}: not known yet, ask again"
     :shown(id, is_serving, copies) => {
       entries = by_receipt(copies.keys()).map(held => "{held} {copies[held].name}")

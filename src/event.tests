@@ -35,10 +35,17 @@ test rejected_line {
 }
 
 test "lookups and nodes list their applications in the order of their receipts" {
-  expect Event.looked_up(:household, "H1", :found([ben, ada])).describe()
+  expect Event.looked_up(:household, "H1", :found([ben, ada], via: none)).describe()
     == "lookup   household H1: #1 (C1 H1 A1), #2 (C2 H1 A2)"
   expect Event.shown(household_node, true, copies_at([:filed, :cleared, :reserved])).describe()
     == "node     household/0: #1 (C0 H0 A0) reserved, #2 (C0 H0 A0) cleared, #3 (C0 H0 A0) filed"
+}
+
+test "a lookup names the index that answered for another" {
+  expect Event.looked_up(:household, "H1", :found([ben, ada], via: :case)).describe()
+    == "lookup   household H1 via case: #1 (C1 H1 A1), #2 (C2 H1 A2)"
+  expect Event.looked_up(:case, "C9", :found([], via: :household)).describe()
+    == "lookup   case C9 via household: nothing"
 }
 
 test describe_message {

@@ -25,7 +25,7 @@ pub proof fn a_rejected_application_is_never_visible(
 ) {
   require cluster.is_true(:rejected(application, clash))
   claim not cluster.is_accepted(application)
-  claim if cluster.look_up(index, key) is :found(shown) { not shown.has(application) }
+  claim if cluster.look_up(index, key) is :found(shown, _) { not shown.has(application) }
 
   safety.rivals_are_never_both_accepted(cluster.state(), cluster.packets)
 }
@@ -107,7 +107,7 @@ pub proof fn in_a_quiet_cluster_only_accepted_applications_take_keys(
     cluster.is_accepted(application) and application.tenure(index) == tenure
   }
 
-  claim cluster.look_up(index, tenure.key) is :found(_)
+  claim cluster.look_up(index, tenure.key) is :found(_, none)
 
   safety.what_is_filed_is_accepted(cluster.state(), cluster.packets, owner)
   safety.what_is_accepted_is_held(cluster.state(), cluster.packets, owner)

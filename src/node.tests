@@ -76,7 +76,7 @@ test "a key that isn't declared unique can be shared" {
   (ada, ben) = (form(1, 1, 1, 1), form(2, 2, 1, 2))
   expect decide(edit chain, ada) == :accepted(ada)
   expect decide(edit chain, ben) == :accepted(ben)
-  expect chain[1].look_up("H1") == :found([ada, ben])
+  expect chain[1].look_up("H1") == :found([ada, ben], via: none)
 }
 
 test "nobody is rejected over a reservation that's later released" {

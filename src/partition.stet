@@ -12,8 +12,9 @@ pub type Stage =
 pub type Copies = Map<Application, Stage>
 
 pub type Lookup =
-  | found(List<Application>)
-  | in_doubt  // The node can't be sure yet, so the caller has to ask again later.
+  // `via` is the index that answered, if not the key's own.
+  | found(List<Application>, via: Index?)
+  | in_doubt  // Nobody can be sure yet, so the caller has to ask again later.
 
 pub type Partition {
   pub readonly index: Index,
@@ -143,8 +144,8 @@ pub fn Partition.look_up(self, key: Str) -> Lookup {
     }
   }
 
-  claim if result is :found(shown) {
-    every application: Application {
+  claim if result is :found(shown, via) {
+    via is none and every application: Application {
       if application.key(@index) == key {
         @stage(application) != :cleared
           and shown.has(application) == (@stage(application) == :filed)
@@ -158,7 +159,7 @@ pub fn Partition.look_up(self, key: Str) -> Lookup {
     return :in_doubt
   }
 
-  :found(@filed_under(key))
+  :found(@filed_under(key), via: none)
 }
 
 // A note isn't a copy, so these two leave the notes out.

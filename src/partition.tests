@@ -4,12 +4,13 @@ test "an application is hidden, then in doubt, and then visible" {
   var partition = Partition(:household)
   ada = form(1, 1, 1, 1)
   partition.advance(ada, :reserved)
-  expect partition.is_taken(ada.tenure(:household)) and partition.look_up("H1") == :found([])
+  expect partition.is_taken(ada.tenure(:household))
+    and partition.look_up("H1") == :found([], via: none)
   partition.advance(ada, :cleared)
   expect partition.look_up("H1") == :in_doubt and partition.unsettled.keys() == [ada]
   partition.advance(ada, :filed)
-  expect partition.look_up("H1") == :found([ada]) and partition.unsettled.is_empty()
-  expect partition.look_up("C1") == :found([])
+  expect partition.look_up("H1") == :found([ada], via: none) and partition.unsettled.is_empty()
+  expect partition.look_up("C1") == :found([], via: none)
 }
 
 test "old news doesn't move a stage back" {
@@ -38,11 +39,11 @@ test "a copy that's leaving is hidden, and then only a note is left, which no ne
   for application in [ada, ben] { partition.advance(application, :filed) }
   partition.advance(ada, :leaving)
   partition.advance(ada, each(Stage.reserved, Stage.cleared, Stage.filed))
-  expect partition.look_up("H1") == :found([ben]) and partition.unsettled.keys() == [ada]
+  expect partition.look_up("H1") == :found([ben], via: none) and partition.unsettled.keys() == [ada]
   expect partition.copies()[ada] == :leaving
 
   partition.advance(ada, :withdrawn)
   partition.advance(ada, each(Stage.all))
   expect partition.stage(ada) == :withdrawn and partition.unsettled.is_empty()
-  expect partition.look_up("H1") == :found([ben]) and partition.copies().keys() == [ben]
+  expect partition.look_up("H1") == :found([ben], via: none) and partition.copies().keys() == [ben]
 }

@@ -256,7 +256,7 @@ fn check_events(requests: Requests, unique_indexes: [Index]) -> Set<Int> {
       }
       :ignored(receipt, :was_rejected) => expect rejected.has(receipt) and ignored.add(receipt)
       :ignored(receipt, :asked_already) => repeats.push(receipt)
-      :looked_up(index, key, :found(shown)) => {
+      :looked_up(index, key, :found(shown, _)) => {
         seen = copy shown
         for receipt in holders {
           if requests.forms[receipt].key(index) == key and not requests.asked_after.has(receipt) {
