@@ -162,6 +162,26 @@ pub fn Partition.look_up(self, key: Str) -> Lookup {
   :found(@filed_under(key), via: none)
 }
 
+// Like `look_up`, but for another index's key, so it has to read every copy. It's none if in doubt.
+pub fn Partition.search(self, index: Index, key: Str) -> List<Application>? {
+  claim (result is none) == @doubts(index, key)
+  claim if result is some(shown) {
+    every application: Application {
+      shown.has(application) == (application.key(index) == key and @stage(application) == :filed)
+    }
+  }
+
+  copies = @copies_where((application, _) => application.key(index) == key)
+  if copies.any((_, stage) => stage is :cleared) { return none }
+  copies.filter((_, stage) => stage is :filed).keys()
+}
+
+pub spec fn Partition.doubts(self, index: Index, key: Str) -> Bool {
+  any application: Application {
+    application.key(index) == key and @stage(application) == :cleared
+  }
+}
+
 // A note isn't a copy, so these two leave the notes out.
 pub fn Partition.copies(self) -> Copies { @copies_where((_, _) => true) }
 

@@ -47,3 +47,20 @@ test "a copy that's leaving is hidden, and then only a note is left, which no ne
   expect partition.stage(ada) == :withdrawn and partition.unsettled.is_empty()
   expect partition.look_up("H1") == :found([ben], via: none) and partition.copies().keys() == [ben]
 }
+
+test "a search by another index's key shows what's filed, and doubts what's cleared" {
+  var partition = Partition(:appointment)
+  (ada, ben, cy) = (form(1, 1, 1, 1), form(2, 2, 1, 2), form(3, 3, 2, 3))
+  for application in [ada, cy] { partition.advance(application, :filed) }
+  stage = each(Stage.all)
+  partition.advance(ben, stage)
+  expected: List<Application>? = match stage {
+    :cleared => none
+    :filed => [ada, ben]
+    :reserved | :leaving | :withdrawn => [ada]
+  }
+
+  expect partition.search(:household, "H1") == expected
+  expect partition.search(:household, "H2") == [cy]
+  expect partition.search(:case, "H1") == [] and partition.search(:case, "A1") == []
+}
