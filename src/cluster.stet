@@ -263,11 +263,16 @@ pub fn Cluster.busy_nodes(self) -> List<NodeId> {
 pub fn Cluster.can_spare(self, id: NodeId) -> Bool {
   claim result == any index: Index { index != id.index and @is_whole(index) }
 
-  Index.all.any(index => {
-    index != id.index and @layout.nodes_of(index).all(other => @nodes[other].is_serving())
-  })
+  Index.all.any(index => index != id.index and @all_serve(index))
 }
 
+fn Cluster.all_serve(self, index: Index) -> Bool {
+  claim result == @is_whole(index)
+
+  @layout.nodes_of(index).all(id => @nodes[id].is_serving())
+}
+
+// While the key's own node is rebuilding, the first of the other indexes that can answer does.
 pub fn Cluster.look_up(self, index: Index, key: Str) -> Lookup {
   // An answer has exactly the accepted applications with this key, but may leave out one that the
   // office has asked to withdraw.
@@ -291,7 +296,22 @@ pub fn Cluster.look_up(self, index: Index, key: Str) -> Lookup {
     safety.what_is_withdrawn_is_noted(@state(), @packets, owner)
   }
 
-  @nodes[owner].look_up(key)
+  node = @nodes[owner]
+  if node.is_serving() { return node.look_up(key) }
+  for via in Index.all {
+    if via != index and @search(via, index, key) is some(shown) { return :found(shown, via) }
+  }
+
+  :in_doubt
+}
+
+// What `via` has with another index's key, if it can be sure. Such a record could be on any of its
+// nodes, so they all have to be serving, even to say that there's nothing.
+fn Cluster.search(self, via: Index, index: Index, key: Str) -> List<Application>? {
+  if not @all_serve(via) { return none }
+  var shown = List<Application>()
+  for id in @layout.nodes_of(via) { shown.append(try @nodes[id].partition.search(index, key)) }
+  shown
 }
 
 // Whether nothing more will happen until the office does something.
