@@ -60,7 +60,10 @@ fn Trial.check_rules(edit self) {
   for index in Index.all {
     for application in @submitted {
       key = application.key(index)
-      :found(shown, _) = @cluster.look_up(index, key) else continue
+      lookup = @cluster.look_up(index, key)
+      @cluster.check_who_answered(index, key, lookup)
+      :found(shown, _) = lookup else continue
+      expect Set.of(shown).size == shown.size
       expect shown.all(each_shown => each_shown.key(index) == key)
       if @accepted.has(application) and not @recalled.has(application) {
         expect shown.has(application)
@@ -88,6 +91,26 @@ fn Trial.check_rules(edit self) {
     for one in holders {
       expect holders.count(other => other.key(index) == one.key(index)) == 1
     }
+  }
+}
+
+// The key's own node answers if it's serving, and otherwise the first index that can be sure.
+fn Cluster.check_who_answered(self, index: Index, key: Str, lookup: Lookup) {
+  owner = @nodes[@layout.owner(index, key)]
+  if owner.is_serving() {
+    expect lookup == owner.partition.look_up(key)
+    return
+  }
+
+  able = Index.all.filter(via => @nodes.all((id, node) => {
+    id.index != via
+      or (node.is_serving() and node.partition.copies()
+        .all((held, stage) => { held.key(index) != key or stage is not :cleared }))
+  }))
+
+  match lookup {
+    :found(_, via) => expect via is not none and via == able.first()
+    :in_doubt => expect able.is_empty()
   }
 }
 
@@ -261,6 +284,52 @@ test "when every copy is gone, no node pretends that the keys are free" {
   expect trial.cluster.lost_nodes() == [NodeId { index: :household, number: 0 }]
   expect trial.undecided() == [rival]
   expect Index.all.all(index => trial.cluster.look_up(index, rival.key(index)) == :in_doubt)
+}
+
+// Whether or not the second node to crash had the record, its index can't say what it lost.
+test "an index with a node that's rebuilding answers for no other" {
+  var trial = Trial { cluster: Cluster(Layout { nodes_per_index: 2, unique: Index.all }) }
+  ada = form(1, 1, 1, 1)
+  trial.submit(ada)
+  trial.settle()
+
+  index = each(Index.all)
+  spared = each(Index.all.filter(other => other != index))
+  trial.cluster.crash(trial.cluster.layout.home(index, ada))
+  for other in Index.all.filter(other => other != index and other != spared) {
+    trial.cluster.crash(NodeId { index: other, number: each(0, 1) })
+  }
+
+  expect trial.cluster.look_up(index, ada.key(index)) == :found([ada], via: spared)
+  trial.cluster.crash(NodeId { index: spared, number: each(0, 1) })
+  expect trial.cluster.look_up(index, ada.key(index)) == :in_doubt
+}
+
+// It's accepted at the fourth hop. The household node has it cleared from the third to the fifth.
+test "an index with a cleared copy answers for no other about that key" {
+  var trial = one_chain()
+  (ada, hops) = (form(1, 1, 1, 1), each(0..=6))
+  trial.submit(ada)
+  for position in 0..hops { trial.deliver(position) }
+  trial.crash(:case)
+
+  expected: Lookup = match hops {
+    0..=2 => :found([], via: :household)
+    3..=4 => :in_doubt
+    else => :found([ada], via: :household)
+  }
+
+  expect trial.cluster.look_up(:case, "C1") == expected
+  expect trial.cluster.look_up(:case, "C2") == :found([], via: :household)
+}
+
+test "a serving node that's in doubt isn't answered for" {
+  var trial = one_chain()
+  ada = form(1, 1, 1, 1)
+  trial.submit(ada)
+  for position in 0..4 { trial.deliver(position) }
+  expect trial.cluster.look_up(:case, "C1") == :found([ada], via: none)
+  expect trial.cluster.look_up(:household, "H1") == :in_doubt
 }
 
 test "a request that arrives after its rejection leaves no reservation behind" {

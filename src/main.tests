@@ -722,3 +722,32 @@ test "an answer from another index sends no packet, and takes no time" with scen
       == finished(events, accepted: 0)
   })
 }
+
+test "with no index to answer, a lookup has to be asked again, and names none" with scenarios {
+  input = "apply C1 H1 A1\nsettle\ncrash case/0\ncrash household/0\nfind case C1\n"
+    + "crash appointment/0\nfind case C1"
+  with_tool(() => {
+    expect lines_of(run_on_one_reliable_chain(input).stdout, "lookup")
+      == ["case C1 via appointment: #1 (C1 H1 A1)", "case C1: not known yet, ask again"]
+  })
+}
+
+// Any node may crash here, so some runs stop for a lost partition.
+test "lookups change no other line of a run" (actions: Actions, nodes: FewNodes, seed: Int)
+    with scenarios {
+  lines = actions.map(action => match action {
+    :apply(case, household, appointment) =>
+      "apply {few_keys[case]} {few_keys[household]} {few_keys[appointment]}\n"
+    :crash(index, node) => "crash {index.name}/{Int(node) % nodes}\n"
+    :wait(ticks) => "wait {ticks % 32}\n"
+  })
+
+  finds = Index.all.flat_map(index => few_keys.map(key => "find {index.name} {key}\n")).join("")
+  command = "run --nodes {nodes} --seed {seed} --trace"
+  with_tool(() => {
+    plain = run_command(command, input: lines.join(""))
+    curious = run_command(command, input: lines.join(finds))
+    others = curious.stdout.lines().filter(line => not line.contains("  lookup   "))
+    expect CommandResult { ..curious, stdout: others.map(line => "{line}\n").join("") } == plain
+  })
+}
