@@ -1,7 +1,8 @@
 #!/bin/sh
 # A node that has nothing to do costs no time. Each kind of step is taken so often, on so large a
 # cluster, that looking at every node each time would take minutes, where the run needs a second or
-# two. Only `crash` and `show` have reason to visit them all.
+# two. Only `crash`, `show` and a `find` whose node is rebuilding have reason to visit them
+# all.
 set -eu
 status=0
 
