@@ -289,6 +289,25 @@ pub fn Cluster.look_up(self, index: Index, key: Str) -> Lookup {
     every application in shown { not @is_withdrawn(application) }
   }
 
+  // A node that's serving answers for itself, even if it's in doubt.
+  spec own = @layout.owner(index, key)
+  claim if @is_serving(own) { result == @nodes[own].partition.look_up(key) }
+
+  // Otherwise the answer names the first index that can give one, and there's none only if none
+  // can.
+  claim if not @is_serving(own) {
+    match result {
+      :found(_, none) => false
+      :found(_, some(via)) => via != index and @can_answer(via, index, key) and every other: Index {
+        if Int(other) < Int(via) { not @can_answer(other, index, key) }
+      }
+      :in_doubt => every other: Index { not @can_answer(other, index, key) }
+    }
+  }
+
+  // So no clerk waits for a rebuild while the case index is whole.
+  claim if not @is_serving(own) and @is_whole(:case) { result is :found(_, _) }
+
   owner = @layout.owner(index, key)
   proof safety.what_is_filed_is_accepted(@state(), @packets, owner)
   proof if @nodes[owner].is_serving() {
@@ -305,13 +324,69 @@ pub fn Cluster.look_up(self, index: Index, key: Str) -> Lookup {
   :in_doubt
 }
 
-// What `via` has with another index's key, if it can be sure. Such a record could be on any of its
-// nodes, so they all have to be serving, even to say that there's nothing.
+// A record with another index's key could be on any node of `via`, so they all have to be serving,
+// even to say that there's nothing.
+pub spec fn Cluster.can_answer(self, via: Index, index: Index, key: Str) -> Bool {
+  @is_whole(via) and every id: NodeId {
+    if id.index == via and @layout.has(id) { not @nodes[id].partition.doubts(index, key) }
+  }
+}
+
 fn Cluster.search(self, via: Index, index: Index, key: Str) -> List<Application>? {
+  claim (result is not none) == @can_answer(via, index, key)
+  claim if result is some(shown) {
+    every application: Application {
+      if shown.has(application) {
+        @is_accepted(application)
+          and not @is_withdrawn(application)
+          and application.key(index) == key
+      } else {
+        not @is_accepted(application) or @was_recalled(application) or application.key(index) != key
+      }
+    }
+  }
+
   if not @all_serve(via) { return none }
-  var shown = List<Application>()
-  for id in @layout.nodes_of(via) { shown.append(try @nodes[id].partition.search(index, key)) }
-  shown
+  ids = @layout.nodes_of(via)
+  var found = List<Application>()
+  for at, id in ids {
+    invariant every done in ids[..at] { not @nodes[done].partition.doubts(index, key) }
+    invariant every application: Application {
+      found.has(application)
+        == (application.key(index) == key
+          and any done in ids[..at] { @nodes[done].stage(application) == :filed })
+    }
+
+    found.append(try @nodes[id].partition.search(index, key))
+  }
+
+  prove every application: Application {
+    found.has(application)
+      == (application.key(index) == key
+        and @nodes[@layout.home(via, application)].stage(application) == :filed)
+  } by {
+    prove every id in ids {
+      if @nodes[id].stage(application) == :filed { id == @layout.home(via, application) }
+    } by {
+      safety.what_is_filed_is_accepted(@state(), @packets, id)
+    }
+  }
+
+  prove every application: Application {
+    if found.has(application) {
+      @is_accepted(application) and not @is_withdrawn(application)
+    } else {
+      not @is_accepted(application) or @was_recalled(application) or application.key(index) != key
+    }
+  } by {
+    a_serving_node_holds_the_accepted_records_that_belong_there(
+      self,
+      @layout.home(via, application),
+      application,
+    )
+  }
+
+  found
 }
 
 // Whether nothing more will happen until the office does something.
