@@ -47,11 +47,15 @@ A withdrawal comes after its application's verdict. It prints `withdrew #1 (C1 H
 
     printf 'apply C1 H1 A1\nwithdraw #1\napply C1 H1 A2\n' | tmp/main run
 
+While the node that a `find` goes to is rebuilding, another index answers at once, and the line names it after `via`. The other two are tried in the order case, household, appointment. An index is passed over if any of its nodes is rebuilding, or if it has an application with that key that may or may not be accepted yet. If neither can answer, the line says "not known yet, ask again".
+
+Such a lookup reads every node and every record of the index that answers, and perhaps of the one before it. So each takes about 40 ms for a million records, and a quarter of a second with `--nodes 1000000`. A lookup whose own node is serving reads only what that node has under the key.
+
 A script is refused if it has a control character (U+0000 to U+001F, or U+007F to U+009F), even in a comment or a blank line. The exceptions are a tab, an LF, and a CR just before an LF.
 
 The program exits with 1 if crashes overlap in all three indexes so that a partition can't be rebuilt, with 2 for a bad option or script, and with 102 if memory runs out.
 
-A million applications take about 20 seconds and 1.3 GB of memory, and withdrawing them all takes about two and a half times as long and 1.8 GB. Idle nodes don't slow a run down, but `--nodes 1000000` needs about 2.4 GB. Each crash sends a packet to every neighbor, so 5,000 crashes in one tick with `--nodes 1000` need about 1 GB.
+A million applications take about 20 seconds and 1.3 GB of memory, and withdrawing them all takes about two and a half times as long and 1.8 GB. Apart from those lookups, idle nodes don't slow a run down, but `--nodes 1000000` needs about 2.4 GB. Each crash sends a packet to every neighbor, so 5,000 crashes in one tick with `--nodes 1000` need about 1 GB.
 
 Two kinds of run are slow, because nodes neither remember rejections nor queue those who wait for a key:
 - At `--loss 99`, a thousand applications take about a minute. A rejection by the appointment node has to get through three hops in a row, which takes about 20 million ticks.
@@ -88,7 +92,8 @@ These hold for any number of nodes, any choice of unique keys, and any series of
 - All that a node can have of a rejected application is a reservation, which `show` may list for a while after the verdict. A quiet cluster has none. There, a key is taken in a term only if an accepted application has it in that term, and every lookup answers.
 - Nobody is rejected unless an accepted application has one of their unique keys in the same term.
 - Nothing is accepted, rejected or held unless it was handed in, and nothing is withdrawn unless it was accepted and the office asked.
-- Only a withdrawal takes an acceptance back. A lookup that answers gives exactly the records with that key, except that it may leave out one that's being withdrawn.
+- Only a withdrawal takes an acceptance back. A lookup that answers gives exactly the records with that key, except that it may leave out one that's being withdrawn. That holds whichever index answers.
+- A lookup whose own node is serving gets that node's answer, with no `via`. Any other is answered by the first index that's whole and has no cleared copy with that key, and names it. It's "not known yet" only if there's no such index, so never while the case index is whole.
 - From the moment that a rebuild ends, the partition holds every record that belongs there, and has filed no other. One that's being withdrawn may be `leaving`, or a note already. For a while, some records may still be hidden, so that a lookup says "not known yet". It may also have hidden copies of undecided applications, and reservations of rejected ones. In a quiet cluster it has exactly the records, all filed, and the notes.
 - No partition is given up while an index is whole, and only its own crash stops a node from serving.
 
@@ -114,6 +119,7 @@ A serving node's timer sends a reminder for each reserved, cleared or leaving co
 - That a whole run finishes: with applications racing and packets still being lost, everybody gets a verdict, every reservation of a rejected application is released, and every withdrawal and every rebuild ends, as long as one index is whole.
 - That nobody's verdict or withdrawal is announced twice, and that each request to withdraw gets its one line.
 - That an application waits for just the earlier withdrawals that share a unique key with it, and so is never rejected because of one of them.
+- That a lookup lists no application twice, that one whose node is serving spends no time on other indexes, and that a run's other lines are the same without its lookups. The compiler does check that `find` can't change the simulator.
 - That the simulator fires the timers every 20 ticks, and spends no time on idle nodes.
 - Reading options and scripts, the simulator's clock, the rates of lost and repeated packets, the variety of a made-up day, and how evenly keys are spread.
 - All that's printed, and the exit codes. Generated scripts are judged against the spec's rules by their output alone.

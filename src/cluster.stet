@@ -293,8 +293,7 @@ pub fn Cluster.look_up(self, index: Index, key: Str) -> Lookup {
   spec own = @layout.owner(index, key)
   claim if @is_serving(own) { result == @nodes[own].partition.look_up(key) }
 
-  // Otherwise the answer names the first index that can give one, and there's none only if none
-  // can.
+  // Otherwise it's answered by the first index that can, and is in doubt only if none can.
   claim if not @is_serving(own) {
     match result {
       :found(_, none) => false
