@@ -83,42 +83,53 @@ src/node.stet and src/rebuild.stet have a node's rules, src/cluster.stet joins t
 
 ## What's proved
 
-These hold for any number of nodes, any choice of unique keys, and any series of crashes and of lost, repeated or reordered packets. An index is *whole* while none of its nodes is rebuilding or lost. A cluster is *quiet* when every index is whole and no packet, application or withdrawal is in progress. An application that's withdrawn still counts as *accepted*, and a *record* is one that's accepted and not withdrawn.
+These hold for any number of nodes, any choice of unique keys, and any series of crashes and of lost, repeated or reordered packets. They use these words:
+- An index is *whole* while none of its nodes is rebuilding or lost.
+- A cluster is *quiet* when every index is whole and no packet, application or withdrawal is in progress.
+- An application that's withdrawn still counts as *accepted*. A *record* is one that's accepted and not withdrawn.
+- The office's *list* has the acceptances, rejections and withdrawals that it has heard of.
 
 **What never goes wrong** (src/guarantees.stet and src/cluster.stet, with the argument in src/safety.stet)
-- No two accepted applications share a unique key in the same term. See the simulator, below, for when a term ends.
+- No two accepted applications share a unique key in the same term. A term ends only when its holder's withdrawal is in the office's list.
 - A rejected application is never accepted, and no lookup ever shows it, even if the one that it clashed with is withdrawn.
 - A withdrawn application never comes back. No lookup shows it, and each of its nodes that's serving has only a note of it.
-- All that a node can have of a rejected application is a reservation, which `show` may list for a while after the verdict. A quiet cluster has none. There, a key is taken in a term only if an accepted application has it in that term, and every lookup answers.
+- All that a node can have of a rejected application is a reservation, which `show` may list for a while after the verdict.
+- A quiet cluster has no reservations, so only accepted applications have keys there, and every lookup answers.
 - Nobody is rejected unless an accepted application has one of their unique keys in the same term.
 - Nothing is accepted, rejected or held unless it was handed in, and nothing is withdrawn unless it was accepted and the office asked.
 - Only a withdrawal takes an acceptance back. A lookup that answers gives exactly the records with that key, except that it may leave out one that's being withdrawn. That holds whichever index answers.
-- A lookup whose own node is serving gets that node's answer, with no `via`. Any other is answered by the first index that's whole and has no cleared copy with that key, and names it. It's "not known yet" only if there's no such index, so never while the case index is whole.
-- From the moment that a rebuild ends, the partition holds every record that belongs there, and has filed no other. One that's being withdrawn may be `leaving`, or a note already. For a while, some records may still be hidden, so that a lookup says "not known yet". It may also have hidden copies of undecided applications, and reservations of rejected ones. In a quiet cluster it has exactly the records, all filed, and the notes.
+- A lookup whose own node is serving gets that node's answer, with no `via`. If the node has a cleared copy with that key, the answer is "not known yet", even while every index is whole.
+- A lookup whose own node is rebuilding is answered by the first index that's whole and has no cleared copy with that key. It says "not known yet" only if there's no such index. The case index can always answer while it's whole.
+- From the moment that a rebuild ends, the partition holds every record that belongs there, and has filed no other. A record that's being withdrawn may be `leaving`, or a note already. For a while, some records may be only cleared, and the partition may also have hidden copies of undecided or rejected applications.
+- In a quiet cluster, each partition has exactly its records, all filed, and its notes.
 - No partition is given up while an index is whole, and only its own crash stops a node from serving.
 
 **What gets done** (src/progress.stet and src/node_duties.stet)
 
-A serving node's timer sends a reminder for each reserved, cleared or leaving copy that it has, and the list of timers to fire leaves out no node with a reminder to send. The rest is proved of one short stretch in which nothing else happens: no packet that it needs is lost, and no node crashes. It may follow any earlier faults. The first two points below need the application's three nodes to be serving, with no rival of it in progress, as in a quiet cluster.
+A serving node's timer sends a reminder for each reserved, cleared or leaving copy that it has, and the list of timers to fire leaves out no node with a reminder to send. The rest is proved of one short stretch in which nothing else happens: no packet that it needs is lost, and no node crashes. It may follow any earlier faults. The first two points below need the application's three nodes to be serving, with no other application in progress there that wants one of its unique keys. A quiet cluster is like that.
 - A new application has its verdict after at most four deliveries. It's accepted unless an accepted application has one of its unique keys in the same term, and if it's rejected, it leaves no reservation.
 - One reminder and at most four deliveries release all that a rejected application still holds.
 - While an index is whole, one request to each neighbor rebuilds a household node. Once the household index is whole, the same rebuilds any other node.
 
 **The simulator** (src/simulator.stet, src/office.stet and src/workload.stet)
 - A unique key has one holder at a time. Its next holder isn't accepted, and so can't be shown or announced, until the last one's withdrawal is in the office's list.
-- An application that goes to the nodes after a withdrawal is in that list is never rejected because of the withdrawn one. Holding it back until then is only tested.
+- Once a withdrawal is in that list, its keys are free: an application that's marked with the present terms is never rejected because of the withdrawn one. Holding a newcomer back until then, and marking it, are only tested.
 - The office asks the nodes to withdraw only what it was asked to.
-- Every acceptance and withdrawal in the office's list is real, and every rejection names an accepted application that has the same unique key. When a run has settled, everybody has a verdict, and the partitions hold exactly the applications that the list says were accepted, with only a note of those that it says were withdrawn.
+- Every acceptance and withdrawal in the office's list is real, and every rejection names an accepted application that has the same unique key.
+- When a run has settled, everybody has a verdict, and the partitions hold exactly the applications that the list says were accepted, with only a note of those that it says were withdrawn.
 - At the tick of its crash, a node sends a request to every node that it needs an answer from.
 - A run doesn't stop for a lost partition while an index is whole, and `random` never stops for one, however many crashes it makes up.
 
 **Where the proofs stop.** They assume that packets aren't forged or damaged, and that whatever replaces a crashed node remembers how often each node has crashed. They cover the calls that return, so they don't rule out a panic, running out of memory or a run that never settles.
 
+They also treat an application as a new one if it's sent again with other terms. So a rejection or a withdrawal is final only if the office never does that, which is only tested.
+
 ## What's only tested
 
 - That a whole run finishes: with applications racing and packets still being lost, everybody gets a verdict, every reservation of a rejected application is released, and every withdrawal and every rebuild ends, as long as one index is whole.
 - That nobody's verdict or withdrawal is announced twice, and that each request to withdraw gets its one line.
-- That an application waits for just the earlier withdrawals that share a unique key with it, and so is never rejected because of one of them.
+- That an application waits for just the earlier withdrawals that share a unique key with it, and is then marked with the present terms, so that it's never rejected because of one of them.
+- That an application keeps those terms at every retry.
 - That a lookup lists no application twice, that one whose node is serving spends no time on other indexes, and that a run's other lines are the same without its lookups. The compiler does check that `find` can't change the simulator.
 - That the simulator fires the timers every 20 ticks, and spends no time on idle nodes.
 - Reading options and scripts, the simulator's clock, the rates of lost and repeated packets, the variety of a made-up day, and how evenly keys are spread.
