@@ -47,3 +47,31 @@ Each of these was seen, and each keeps the rules as they're written.
 5. **Two rules that README.md called proved are proved only in part.** The program keeps both. In a scratch copy, each of these slips left all the claims of src/simulator.stet proved. Are they worth a claim each?
    - The office sends every application in the first term. Then `withdraw #1` and `apply C1 H1 A2` rejects #2 because of the withdrawn #1.
    - The office gives an application the present terms again at each retry. Then a run prints `rejected #2` and later `accepted #2`, and passes its final check.
+
+## 2027-01-08, a second review, at 1b2383f
+
+No new bug was found. The code is as it was, so the bug and the questions above are still open.
+
+### What was tried
+- 20,000 `random` days, judged by their output alone. They had 1 to 50 nodes, every choice of unique keys, loss up to 95, repeats up to 50, and any share of withdrawals.
+- 40,000 scripts with two or three keys of each kind, half of them with a `show` at every tick that they waited. The listings were checked against the verdicts, withdrawals and crashes. About 6,000 stopped for a lost partition, each after crashes had overlapped in all three indexes. In 8,000, `--trace` and `--no-ticks` were checked to change nothing else.
+- Options that are repeated, or on both sides of the command. A script reached through a link, a loop of links, a pipe or a name that isn't UTF-8, and one with the output appended to it. Keys of 20 MB, Unicode spaces, and oddly written numbers.
+- 100,000 applications that share a key, in each index, unique or not, and some with withdrawals. Crashes amid 300,000 withdrawals in one household. A million crashes, and `--loss 99` with withdrawals.
+- Signals, which end a run at once, and running out of memory, which exits with 102.
+
+### For the owner to decide
+Each of these was seen, and each keeps the rules as they're written.
+
+1. **Crashes keep memory for the rest of a run, even with no records.** README.md gives 2.4 GB for `--nodes 1000000`, and a cost only for crashes in one tick. But `random --nodes 1000000` needs 7.3 GB with `--crashes 20`, and 9.5 GB with `--crashes 40`. This restarts a fifth of one empty index, a node at a time, and needs 3.4 GB. Half as many nodes need 1.7 GB, and crashing one node as often needs 0.03 GB. Should README.md say so, or should it cost less?
+
+       seq 0 1999 | sed 's|.*|crash household/&\nsettle|' | tmp/main run --nodes 10000
+
+2. **A claimant can be refused an appointment that's free, in words that say it's taken.** This prints `withdrew #1`, then `rejected #2 (C2 H2 A1): appointment reference A1 belongs to #1`, and the lookup finds nothing. That order came with 116 of 200 seeds. NOTES.md allows it, but nothing tells the clerk that applying again would work. Should the line say that the holder has withdrawn?
+
+       printf 'apply C1 H1 A1\nsettle\napply C2 H2 A1\nwithdraw #1\nsettle\nfind appointment A1\n' | tmp/main run
+
+3. **README.md's two slow kinds of run multiply, so a small script can take minutes.** This one takes 65 s, where it takes 0.1 s at the default loss, and 0.7 s with different case numbers. With `seq 50` and `--loss 99` it takes 3 minutes, though README.md gives one minute for a thousand applications.
+
+       (printf 'apply C0 H0 A\nsettle\n'; seq 1000 | sed 's/.*/apply C H& A/') | tmp/main run --loss 90
+
+4. **README.md's 1.3 GB for a million applications holds for `random`, but not for a script that hands them in at once.** `seq 1000000 | sed 's/.*/apply C& H& A&/' | tmp/main run` needs 2.1 GB. With `--repeats 50 --loss 0` it needs 3.3 GB and about 70 s.
