@@ -1,5 +1,6 @@
 // These tests run the real main on a simulated machine.
 import server/scenarios { CommandResult, run_command }
+import ./samples { other_spaces }
 
 const morning: Str = embed "../examples/morning.txt"
 const morning_output: Str = embed "../examples/morning.out"
@@ -749,5 +750,46 @@ test "lookups change no other line of a run" (actions: Actions, nodes: FewNodes,
     curious = run_command(command, input: lines.join(finds))
     others = curious.stdout.lines().filter(line => not line.contains("  lookup   "))
     expect CommandResult { ..curious, stdout: others.map(line => "{line}\n").join("") } == plain
+  })
+}
+
+test "a pasted no-break space is no part of a key, but a zero-width space is" with scenarios {
+  script = [
+    "apply C1 H1 A1\u{a0}",
+    "settle",
+    "apply C2 H2 A1",
+    "settle",
+    "apply C3 H3 A1\u{200b}",
+    "settle",
+    "find appointment \u{202f}A1",
+  ]
+
+  expect_printed("", script, [
+    "accepted #1 (C1 H1 A1)",
+    "rejected #2 (C2 H2 A1): appointment reference A1 belongs to #1",
+    "accepted #3 (C3 H3 A1\u{200b})",
+    "lookup   appointment A1: #1 (C1 H1 A1)",
+    "2 accepted and 1 rejected.",
+  ])
+}
+
+test "any kind of space separates words, may indent a comment, and ends no line" with scenarios {
+  input = "\u{3000}# a note\u{2028}apply C9 H9 A9\n"
+    + "\u{a0}apply\u{a0}C1\u{2003}H1\u{2029}A1\nsettle\u{205f}\n"
+    + other_spaces.char_list().map(space => "find{space}case{space}C1{space}\n").join("")
+  lookups = List.filled(18, "lookup   case C1: #1 (C1 H1 A1)").join("\n")
+  with_tool(() => {
+    expect run_command("run --no-ticks", input: input)
+      == finished(["accepted #1 (C1 H1 A1)", lookups], accepted: 1)
+  })
+}
+
+test "a no-break space inside a key makes it two words" with scenarios {
+  with_tool(() => {
+    expect run_command("run", input: "# a note\u{2028}still line 1\napply C1 H1 A\u{a0}1\n")
+      == CommandResult {
+        exit_code: 2,
+        stderr: "replicas: line 2: expected apply CASE HOUSEHOLD APPOINTMENT\n",
+      }
   })
 }
