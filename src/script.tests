@@ -1,4 +1,4 @@
-import ./samples { form }
+import ./samples { form, other_spaces }
 
 const two_each = Layout { nodes_per_index: 2, unique: [] }
 
@@ -119,4 +119,58 @@ test "a script is refused at its first bad line, or else has all its commands" (
   }
 
   expect outcome_of(text) == (refusal else :commands(commands))
+}
+
+// The commands, or else the line that's refused and why.
+fn reading_of(text: Str) -> (List<Command>, InvalidLine?) {
+  (parse(text, two_each) catch e { return ([], e) }, none)
+}
+
+// Each is a line's words. The later ones are a blank line, comments and mistakes.
+const sample_lines: List<List<Text>> = [
+  ["apply", "C1", "H1", "A1"],
+  ["apply", "É", "#h", "A1\u{200b}"],
+  ["withdraw", "#1"],
+  ["crash", "case/1"],
+  ["find", "appointment", "A1"],
+  ["wait", "7"],
+  ["settle"],
+  ["show"],
+  [],
+  ["\u{200b}"],
+  ["#", "show"],
+  ["#apply", "C1", "H1", "A1"],
+  ["apply", "C1", "H1", "A", "1"],
+  ["withdraw", "#", "1"],
+]
+
+// The spaces go before, between and after the words. Each number picks one kind of them.
+data SpacedLine { sample: u8, gaps: [List<u8>; 6] }
+
+fn write_script(lines: [SpacedLine], spaces: [Char]) -> Text {
+  var text = ""
+  for line in lines {
+    words = sample_lines[Int(line.sample) % sample_lines.size]
+    for position in 0..=words.size {
+      for kind in line.gaps[position] { text.push_char(spaces[Int(kind) % spaces.size]) }
+      if 0 < position < words.size and line.gaps[position].is_empty() { text.push(' ') }
+      text.add(words.get(position) else "\n")
+    }
+  }
+
+  text
+}
+
+test "changing one kind of space for another changes nothing" (lines: List<SpacedLine>) {
+  expect reading_of(write_script(lines, " \t{other_spaces}".char_list()))
+    == reading_of(write_script(lines, [' ']))
+}
+
+test "just the spaces end a key, and any other character is a part of it" {
+  for code in 0x20..=0xFFFF {
+    c = Char.of(u32(code)) else continue
+    if is_control(code) { continue }
+    key = if " {other_spaces}".contains("{c}") { "A1" } else { "{c}A1{c}" }
+    expect parse("find appointment {c}A1{c}", two_each) == [:find(:appointment, key)]
+  }
 }
