@@ -17,6 +17,7 @@
 11. A withdrawn application never comes back, whatever crashes or late packets follow.
 12. A lookup whose own node is serving is answered by that node alone, and is no slower for there being other indexes to try.
 13. Looking a key up changes nothing. It sends no packet and takes no time, so every other line of a run is the same without it.
+14. Changing one kind of space for another in a script changes nothing.
 
 ## Other rules
 - Case numbers and appointment references are unique by default, and household codes aren't, since a household may apply more than once.
@@ -29,7 +30,7 @@
 - If applications race for a key, any of them may win, and not always the first.
 - A rejection names one clash, even if there are several. After a crash, it may be printed before the acceptance that it names, and so may a lookup.
 - A key is any word, and is compared exactly. Only a `#` that begins a line makes a comment.
-- An invisible character that isn't a control character is allowed. So a zero-width space (U+200B) makes a key a different one, and a line separator (U+2028) doesn't end a comment.
+- A line with nothing but spaces and zero-width characters (U+200B to U+200D, U+2060 and U+FEFF) is blank.
 - `withdraw` takes the number of an earlier `apply` just as the output writes it, so `3`, `#03` and `#+3` are bad lines.
 - A bad script prints nothing on standard output. Only its first bad line is named, counting by LF, and a control character comes before any other mistake in that line. A script that isn't UTF-8 is refused as that, with no line.
 - A request to withdraw an application that has no verdict stays at the office until it has one. Only the first request for an application counts, even if that one is ignored.

@@ -51,6 +51,8 @@ While the node that a `find` goes to is rebuilding, another index answers at onc
 
 Such a lookup reads every node and every record of the index that answers, and perhaps of the one before it. So each takes about 40 ms for a million records, and a quarter of a second with `--nodes 1000000`. A lookup whose own node is serving reads only what that node has under the key.
 
+A tab and each of these count as an ordinary space: U+00A0, U+1680, U+2000 to U+200A, U+2028, U+2029, U+202F, U+205F and U+3000. They separate words, may indent a comment, and never end a line. Any other invisible character, such as a zero-width space (U+200B), stays a part of its word. So two keys that look alike can still differ, and both be accepted.
+
 A script is refused if it has a control character (U+0000 to U+001F, or U+007F to U+009F), even in a comment or a blank line. The exceptions are a tab, an LF, and a CR just before an LF.
 
 The program exits with 1 if crashes overlap in all three indexes so that a partition can't be rebuilt, with 2 for a bad option or script, and with 102 if memory runs out.
@@ -132,7 +134,7 @@ They also treat an application as a new one if it's sent again with other terms.
 - That an application keeps those terms at every retry.
 - That a lookup lists no application twice, that one whose node is serving spends no time on other indexes, and that a run's other lines are the same without its lookups. The compiler does check that `find` can't change the simulator.
 - That the simulator fires the timers every 20 ticks, and spends no time on idle nodes.
-- Reading options and scripts, the simulator's clock, the rates of lost and repeated packets, the variety of a made-up day, and how evenly keys are spread.
+- Reading options and scripts (with every kind of space), the simulator's clock, the rates of lost and repeated packets, the variety of a made-up day, and how evenly keys are spread.
 - All that's printed, and the exit codes. Generated scripts are judged against the spec's rules by their output alone.
 
 ## What's checked at run time

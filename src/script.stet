@@ -1,4 +1,5 @@
 // The commands that drive a simulation, one to a line.
+import unicode
 import ./application { Application, Index }
 import ./layout { Layout, NodeId }
 import ./simulator { Simulator }
@@ -37,8 +38,8 @@ pub fn parse(text: Str, layout: Layout) -> List<Command> {
       fail InvalidLine { number: position + 1, problem: :has_control }
     }
 
-    if line.is_blank() or line.trim_start().starts_with("#") { continue }
-    command = parse_command(line.words().list(), layout, commands, applied) catch problem {
+    if line.is_blank() or unicode.trim(line).starts_with("#") { continue }
+    command = parse_command(unicode.words(line), layout, commands, applied) catch problem {
       fail InvalidLine { number: position + 1, problem }
     }
 
