@@ -793,3 +793,43 @@ test "a no-break space inside a key makes it two words" with scenarios {
       }
   })
 }
+
+test "a rejection says that its holder is withdrawn just if that line came first" with scenarios {
+  input = "apply C1 H1 A1\nsettle\napply C2 H2 A1\nwithdraw #1\n"
+  rejected = "rejected #2 (C2 H2 A1): appointment reference A1"
+  (seed, lines) = each(
+    (2, "   25  {rejected} belongs to #1\n   28  withdrew #1 (C1 H1 A1)"),
+    (
+      3,
+      "   28  withdrew #1 (C1 H1 A1)\n   28  {rejected} belonged to #1, which has been withdrawn",
+    ),
+  )
+
+  stdout =
+    "   10  accepted #1 (C1 H1 A1)\n{lines}\n1 accepted (1 later withdrawn) and 1 rejected.\n"
+      + "Every partition holds exactly the accepted records that belong there.\n"
+  with_tool(() => {
+    expect run_command("run --seed {seed}", input: input) == CommandResult { stdout }
+  })
+}
+
+test "a rejection says that its holder is withdrawn, though the key has a new one" with scenarios {
+  script = [
+    "apply C1 H1 A1",
+    "settle",
+    "apply C2 H2 A1",
+    "withdraw #1",
+    "apply C3 H3 A1",
+    "settle",
+    "apply C4 H4 A1",
+  ]
+
+  expect_printed("", script, [
+    "accepted #1 (C1 H1 A1)",
+    "withdrew #1 (C1 H1 A1)",
+    "accepted #3 (C3 H3 A1)",
+    "rejected #2 (C2 H2 A1): appointment reference A1 belonged to #1, which has been withdrawn",
+    "rejected #4 (C4 H4 A1): appointment reference A1 belongs to #3",
+    "2 accepted (1 later withdrawn) and 2 rejected.",
+  ])
+}
