@@ -1,6 +1,6 @@
 // These tests run the real main on a simulated machine.
 import server/scenarios { CommandResult, run_command }
-import ./samples { other_spaces }
+import ./samples { check_holders_named, other_spaces }
 
 const morning: Str = embed "../examples/morning.txt"
 const morning_output: Str = embed "../examples/morning.out"
@@ -832,4 +832,14 @@ test "a rejection says that its holder is withdrawn, though the key has a new on
     "rejected #4 (C4 H4 A1): appointment reference A1 belongs to #3",
     "2 accepted (1 later withdrawn) and 2 rejected.",
   ])
+}
+
+test "a made-up day says which holders are withdrawn, for every kind of key" with scenarios {
+  index = each(Index.all)
+  day = "--applications 400 --withdrawals 300 --crashes 10 --loss 40 --seed {each(1..=3)}"
+  with_tool(() => {
+    output = run_command("random --no-ticks --unique {index.name} {day}").stdout
+    check_holders_named(output.lines().map(line => "{line}"))
+    expect output.contains(" belongs to ") and output.contains(" belonged to ")
+  })
 }

@@ -276,6 +276,11 @@ fn Simulator.submit(edit self, application: Application) {
 fn Simulator.hear(edit self, verdict: Verdict) {
   proved require @cluster.is_true(verdict)
 
+  // A key is never said to belong to an application whose withdrawal has been announced.
+  claim before Observer.note(_, event) {
+    if event is :decided(:rejected(_, clash)) { not (old @verdicts).has(:withdrawn(clash.holder)) }
+  }
+
   application = verdict.application()
   if verdict is :withdrawn(_) { return @finish_withdrawal(application) }
   if not @waiting.swap_remove(application) { return }

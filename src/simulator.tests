@@ -1,6 +1,6 @@
 import ./application { Clash }
 import ./message { Packet }
-import ./samples { form }
+import ./samples { check_holders_named, form }
 
 fn new_simulator(faults: Faults) -> Simulator {
   Simulator(Layout { nodes_per_index: 2, unique: [:case, :appointment] }, faults)
@@ -297,6 +297,7 @@ test "applications, withdrawals and crashes in any order keep the rules" (
   simulator.settle()
   find_every_key(simulator)
 
+  check_holders_named(Observer.note.calls.map(call => call.args.event.describe()))
   holders = check_events(requests, unique_indexes)
   held = simulator.cluster.nodes.values().flat_map(node => node.partition.copies().keys())
   expect held.map(application => application.receipt).sorted()
