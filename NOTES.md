@@ -18,6 +18,7 @@
 12. A lookup whose own node is serving is answered by that node alone, and is no slower for there being other indexes to try.
 13. Looking a key up changes nothing. It sends no packet and takes no time, so every other line of a run is the same without it.
 14. Changing one kind of space for another in a script changes nothing.
+15. Once an application's `withdrew` line is printed, no rejection says that a key belongs to it.
 
 ## Other rules
 - Case numbers and appointment references are unique by default, and household codes aren't, since a household may apply more than once.

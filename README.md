@@ -47,6 +47,12 @@ A withdrawal comes after its application's verdict. It prints `withdrew #1 (C1 H
 
     printf 'apply C1 H1 A1\nwithdraw #1\napply C1 H1 A2\n' | tmp/main run
 
+An application that was handed in before the `withdraw` line may still be rejected because of the one that's leaving. If the `withdrew` line has been printed by then, even in the same tick, the rejection says so:
+
+    rejected #2 (C2 H2 A1): appointment reference A1 belonged to #1, which has been withdrawn
+
+The rejection stands, but applying again may then succeed, unless the key has a new holder or another key clashes.
+
 While the node that a `find` goes to is rebuilding, another index answers at once, and the line names it after `via`. The other two are tried in the order case, household, appointment. An index is passed over if any of its nodes is rebuilding, or if it has an application with that key that may or may not be accepted yet. If neither can answer, the line says "not known yet, ask again".
 
 Such a lookup reads every node and every record of the index that answers, and perhaps of the one before it. So each takes about 40 ms for a million records, and a quarter of a second with `--nodes 1000000`. A lookup whose own node is serving reads only what that node has under the key.
@@ -118,6 +124,7 @@ A serving node's timer sends a reminder for each reserved, cleared or leaving co
 - Once a withdrawal is in that list, its keys are free: an application that's marked with the present terms is never rejected because of the withdrawn one. Holding a newcomer back until then, and marking it, are only tested.
 - The office asks the nodes to withdraw only what it was asked to.
 - Every acceptance and withdrawal in the office's list is real, and every rejection names an accepted application that has the same unique key.
+- As the office hears a rejection, it reports the holder as withdrawn exactly when that withdrawal is in its list. The words, and that the list keeps step with the printed `withdrew` lines, are only tested.
 - When a run has settled, everybody has a verdict, and the partitions hold exactly the applications that the list says were accepted, with only a note of those that it says were withdrawn.
 - At the tick of its crash, a node sends a request to every node that it needs an answer from.
 - A run doesn't stop for a lost partition while an index is whole, and `random` never stops for one, however many crashes it makes up.

@@ -1,5 +1,5 @@
 // What a simulation reports, and the words for it.
-import ./application { Application, Index, Verdict }
+import ./application { Application, Clash, Index, Verdict }
 import ./layout { NodeId }
 import ./message { Message, Packet }
 import ./partition { Copies, Lookup }
@@ -12,6 +12,7 @@ pub table Excuse | text: Str {
 
 pub type Event =
   | decided(Verdict)
+  | rejected_late(Application, Clash)  // The holder's withdrawal has been announced already.
   | ignored(receipt: Int, Excuse)
   | crashed(NodeId, Copies)
   | rebuilt(NodeId, Copies)
@@ -23,10 +24,10 @@ pub type Event =
 pub fn Event.describe(self) -> Text {
   match self {
     :decided(:accepted(application)) => "accepted {application}"
-    :decided(:rejected(application, clash)) => {
-      key = "{clash.index.key_name} {application.key(clash.index)}"
-      "rejected {application}: {key} belongs to #{clash.holder.receipt}"
-    }
+    :decided(:rejected(application, clash)) =>
+      "{name_rejected_key(application, clash)} belongs to #{clash.holder.receipt}"
+    :rejected_late(application, clash) => "{name_rejected_key(application, clash)} belonged to "
+      + "#{clash.holder.receipt}, which has been withdrawn"
     :decided(:withdrawn(application)) => "withdrew {application}"
     :ignored(receipt, excuse) => "ignored  withdraw #{receipt}: {excuse.text}"
     :crashed(id, copies) => "crashed  {id}, losing {count_copies(copies)}"
@@ -44,6 +45,10 @@ pub fn Event.describe(self) -> Text {
     :delivered(packet) => "  {describe_packet(packet)}"
     :dropped(packet) => "  {describe_packet(packet)} (lost)"
   }
+}
+
+fn name_rejected_key(application: Application, clash: Clash) -> Text {
+  "rejected {application}: {clash.index.key_name} {application.key(clash.index)}"
 }
 
 fn describe_packet(packet: Packet) -> Text {

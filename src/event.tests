@@ -34,6 +34,17 @@ test rejected_line {
   :appointment => "rejected #7 (C1 H2 A3): appointment reference A3 belongs to #5"
 }
 
+test "a late rejection says that the holder of any kind of key has been withdrawn" {
+  (index, key) = each(
+    (Index.case, "case number C1"),
+    (Index.household, "household code H2"),
+    (Index.appointment, "appointment reference A3"),
+  )
+
+  expect Event.rejected_late(form(7, 1, 2, 3), Clash { index, holder: form(5, 1, 2, 3) }).describe()
+    == "rejected #7 (C1 H2 A3): {key} belonged to #5, which has been withdrawn"
+}
+
 test "lookups and nodes list their applications in the order of their receipts" {
   expect Event.looked_up(:household, "H1", :found([ben, ada], via: none)).describe()
     == "lookup   household H1: #1 (C1 H1 A1), #2 (C2 H1 A2)"

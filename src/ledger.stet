@@ -17,7 +17,7 @@ fn Ledger.term(self, index: Index, key: Str) -> Size {
   if @terms.is_empty() { 0 } else { @terms.get((index, key)) else 0 }
 }
 
-pub spec fn Ledger.has_ended(self, index: Index, tenure: Tenure) -> Bool {
+pub fn Ledger.has_ended(self, index: Index, tenure: Tenure) -> Bool {
   tenure.term < @term(index, tenure.key)
 }
 

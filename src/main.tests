@@ -835,10 +835,18 @@ test "a rejection says that its holder is withdrawn, though the key has a new on
 }
 
 test "a made-up day says which holders are withdrawn, for every kind of key" with scenarios {
-  index = each(Index.all)
-  day = "--applications 400 --withdrawals 300 --crashes 10 --loss 40 --seed {each(1..=3)}"
+  command = "random --no-ticks --unique {each(Index.all).name} --seed {each(1..=3)}"
   with_tool(() => {
-    output = run_command("random --no-ticks --unique {index.name} {day}").stdout
+    output = run_command("{command} --applications 400 --withdrawals 300 --crashes 10 --loss 40")
+    check_holders_named(output.stdout.lines().map(line => "{line}"))
+  })
+}
+
+// A case node seldom rejects late, so it takes a long day to show that.
+test "a long made-up day has both kinds of rejection, for every kind of key" with scenarios {
+  day = "--applications 3000 --withdrawals 3000 --crashes 100 --seed 2"
+  with_tool(() => {
+    output = run_command("random --no-ticks --unique {each(Index.all).name} {day}").stdout
     check_holders_named(output.lines().map(line => "{line}"))
     expect output.contains(" belongs to ") and output.contains(" belonged to ")
   })

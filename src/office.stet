@@ -94,18 +94,32 @@ pub proof fn a_unique_key_has_one_holder_at_a_time(
     nothing_is_accepted_or_held_unless_it_was_handed_in(cluster, later)
   }
 
-  // The earlier term has ended, and nobody else can have been its holder.
-  prove simulator.ledger.has_ended(index, earlier.tenure(index))
+  // So the earlier term has ended.
+  a_term_ends_just_when_its_holder_is_withdrawn(simulator, earlier, index)
+}
+
+proof fn a_term_ends_just_when_its_holder_is_withdrawn(
+  simulator: Simulator,
+  holder: Application,
+  index: Index,
+) {
+  spec cluster = simulator.cluster
+
+  require cluster.is_accepted(holder), cluster.layout.unique.has(index)
+
+  claim simulator.ledger.has_ended(index, holder.tenure(index))
+    == simulator.verdicts.has(:withdrawn(holder))
+
   prove every verdict in simulator.verdicts {
-    if verdict is :withdrawn(leaver) and leaver.tenure(index) == earlier.tenure(index) {
-      leaver == earlier
+    if verdict is :withdrawn(leaver) and leaver.tenure(index) == holder.tenure(index) {
+      leaver == holder
     }
   } by {
-    if verdict is :withdrawn(leaver) and leaver != earlier {
+    if verdict is :withdrawn(leaver) and leaver != holder {
       nothing_is_withdrawn_unless_it_was_accepted_and_the_office_asked(cluster, leaver)
 
       // A term has only one holder.
-      accepted_applications_share_no_unique_key_in_one_term(cluster, earlier, leaver, index)
+      accepted_applications_share_no_unique_key_in_one_term(cluster, holder, leaver, index)
     }
   }
 }

@@ -281,13 +281,32 @@ fn Simulator.hear(edit self, verdict: Verdict) {
     if event is :decided(:rejected(_, clash)) { not (old @verdicts).has(:withdrawn(clash.holder)) }
   }
 
+  // Nor is a holder said to be withdrawn any sooner.
+  claim before Observer.note(_, event) {
+    if event is :rejected_late(_, clash) { (old @verdicts).has(:withdrawn(clash.holder)) }
+  }
+
+  proof if verdict is :rejected(_, clash) {
+    a_term_ends_just_when_its_holder_is_withdrawn(self, clash.holder, clash.index)
+  }
+
   application = verdict.application()
   if verdict is :withdrawn(_) { return @finish_withdrawal(application) }
   if not @waiting.swap_remove(application) { return }
   @decided[application.receipt] = @verdicts.size
   @verdicts.push(verdict)
-  Observer.note(@now, :decided(verdict))
+  Observer.note(@now, @announcement(verdict))
   if @asked.has(application.receipt) { @take_up_request(verdict) }
+}
+
+// A rejection can arrive after its holder's withdrawal, which ended the term that they clashed in.
+fn Simulator.announcement(self, verdict: Verdict) -> Event {
+  if verdict is :rejected(application, clash)
+      and @ledger.has_ended(clash.index, clash.holder.tenure(clash.index)) {
+    return :rejected_late(application, clash)
+  }
+
+  :decided(verdict)
 }
 
 // This is called once for each request to withdraw, when both it and the verdict are in.

@@ -241,7 +241,8 @@ fn check_events(requests: Requests, unique_indexes: [Index]) -> Set<Int> {
         expect accepted.add(application.receipt)
         seen.push(application)
       }
-      :decided(:rejected(application, Clash { index, holder })) => {
+      :decided(:rejected(application, clash)) | :rejected_late(application, clash) => {
+        Clash { index, holder } = clash
         expect rejected.add(application.receipt) and unique_indexes.has(index)
         expect holder.key(index) == application.key(index)
         if requests.asked_after.get(holder.receipt) is some(count) {
