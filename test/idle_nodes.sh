@@ -28,4 +28,6 @@ for work in '' 'apply C& H& A&' 'apply C& H& A' 'apply C& H A&;find case C&'; do
 done
 
 is_quick 'a long made-up day' random --nodes 200000 --applications 200000 --crashes 0
+is_quick 'a day that pauses for its withdrawals' random --nodes 200000 --applications 20000 \
+  --withdrawals 20000 --crashes 0
 exit $status
