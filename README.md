@@ -128,6 +128,7 @@ A serving node's timer sends a reminder for each reserved, cleared or leaving co
 - When a run has settled, everybody has a verdict, and the partitions hold exactly the applications that the list says were accepted, with only a note of those that it says were withdrawn.
 - At the tick of its crash, a node sends a request to every node that it needs an answer from.
 - A run doesn't stop for a lost partition while an index is whole, and `random` never stops for one, however many crashes it makes up.
+- Asking whether a crash would leave an index whole, as `random` does at each tick while it delays one, takes at most ten steps on a cluster of any size.
 
 **Where the proofs stop.** They assume that packets aren't forged or damaged, and that whatever replaces a crashed node remembers how often each node has crashed. They cover the calls that return, so they don't rule out a panic, running out of memory or a run that never settles.
 
@@ -140,7 +141,7 @@ They also treat an application as a new one if it's sent again with other terms.
 - That an application waits for just the earlier withdrawals that share a unique key with it, and is then marked with the present terms, so that it's never rejected because of one of them.
 - That an application keeps those terms at every retry.
 - That a lookup lists no application twice, that one whose node is serving spends no time on other indexes, and that a run's other lines are the same without its lookups. The compiler does check that `find` can't change the simulator.
-- That the simulator fires the timers every 20 ticks, and spends no time on idle nodes.
+- That the simulator fires the timers every 20 ticks, and spends no time on idle nodes, and that a made-up day of crashes takes about as long as the script that prints the same lines.
 - Reading options and scripts (with every kind of space), the simulator's clock, the rates of lost and repeated packets, the variety of a made-up day, and how evenly keys are spread.
 - All that's printed, and the exit codes. Generated scripts are judged against the spec's rules by their output alone.
 

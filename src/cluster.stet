@@ -17,6 +17,7 @@ pub type Cluster {
   pub readonly packets: List<Packet> = [],
   // The nodes that have work to do, so that a run spends no time on the idle ones.
   busy: Set<NodeId> = Set(),
+  down: [Set<NodeId>; 3] = [Set(), Set(), Set()],  // Each index's nodes that aren't serving.
   roster: Roster = Roster(),  // Whoever replaces crashed nodes keeps this, and never loses it.
   crashed: ProofOnly<List<Node>> = proof_only([]),
   submitted: ProofOnly<List<Application>> = proof_only([]),
@@ -25,6 +26,10 @@ pub type Cluster {
   claim @state().has_every_node() and safety.is_safe(@state(), @packets)
   claim every id: NodeId {
     @busy.has(id) == (@nodes.get(id) is some(node) and node.is_busy())
+  }
+
+  claim every index: Index, id: NodeId {
+    @down[Int(index)].has(id) == (id.index == index and @layout.has(id) and not @is_serving(id))
   }
 
   // What has been accepted or withdrawn stays so. A withdrawn application still counts as accepted.
@@ -141,7 +146,7 @@ pub fn Cluster.submit(edit self, application: Application) -> Verdict? {
   proof safety.noting_a_submission_is_safe((old self).state(), was, @packets, application)
   id = @layout.home(:case, application)
   reaction = @nodes[id].submit(application)
-  track(edit @busy, @nodes[id])
+  track(edit @busy, edit @down, @nodes[id])
   proof safety.submitting_is_safe(was, @state(), @packets, application, reaction)
   proof safety.submitting_makes_headway(was, @state(), @packets, application, reaction)
   if reaction.packet is some(packet) { @packets.push(packet) }
@@ -160,7 +165,7 @@ pub fn Cluster.withdraw(edit self, application: Application) -> Verdict? {
   proof safety.noting_a_recall_is_safe((old self).state(), was, @packets, application)
   id = @layout.home(:case, application)
   reaction = @nodes[id].request_withdrawal(application)
-  track(edit @busy, @nodes[id])
+  track(edit @busy, edit @down, @nodes[id])
   proof safety.withdrawing_is_safe(was, @state(), @packets, application, reaction)
   if reaction.packet is some(packet) { @packets.push(packet) }
   reaction.verdict
@@ -192,7 +197,7 @@ pub fn Cluster.deliver(edit self, position: Size) -> Verdict? {
   arriving = @packets[position]
   spec was = @state()
   reaction = @nodes[arriving.to].receive(arriving)
-  track(edit @busy, @nodes[arriving.to])
+  track(edit @busy, edit @down, @nodes[arriving.to])
   proof safety.delivering_is_safe(was, @state(), @packets, position, reaction)
   proof safety.delivering_helps_rebuilds(was, @state(), @packets, position, reaction)
   prove every application: Application, hops: Size {
@@ -244,12 +249,14 @@ pub fn Cluster.crash(edit self, id: NodeId) {
   @crashed = proof_only(@crashed + [@nodes[id]])
   @roster.record(id, @roster.life(id) + 1)
   @nodes[id] = Node.replacement(id, @layout, @roster)
-  track(edit @busy, @nodes[id])
+  track(edit @busy, edit @down, @nodes[id])
   proof safety.replacing_is_safe(was, @state(), @packets, id)
 }
 
-fn track(edit busy: Set<NodeId>, node: Node) {
+fn track(edit busy: Set<NodeId>, edit down: [Set<NodeId>; 3], node: Node) {
   if node.is_busy() { busy.add(node.id) } else { busy.swap_remove(node.id) }
+  edit down_here = down[Int(node.id.index)]
+  if node.is_serving() { down_here.swap_remove(node.id) } else { down_here.add(node.id) }
 }
 
 // The nodes whose timers are worth firing, in the layout's order.
@@ -273,7 +280,7 @@ pub fn Cluster.can_spare(self, id: NodeId) -> Bool {
 fn Cluster.all_serve(self, index: Index) -> Bool {
   claim result == @is_whole(index)
 
-  @layout.nodes_of(index).all(id => @nodes[id].is_serving())
+  @down[Int(index)].is_empty()
 }
 
 // While the key's own node is rebuilding, the first of the other indexes that can answer does.
