@@ -851,3 +851,17 @@ test "a long made-up day has both kinds of rejection, for every kind of key" wit
     expect output.contains(" belongs to ") and output.contains(" belonged to ")
   })
 }
+
+test "a run that stops with two copies left doesn't say that they're lost" with scenarios {
+  input = "apply C1 H1 A1\nsettle\ncrash case/0\ncrash household/0\ncrash appointment/0\n"
+  with_tool(() => {
+    expect run_command("run --no-ticks", input: input) == CommandResult {
+      exit_code: 1,
+      stdout: "accepted #1 (C1 H1 A1)\n"
+        + "crashed  case/0, losing 0 records\n"
+        + "crashed  household/0, losing 1 record\n"
+        + "crashed  appointment/0, losing 0 records\n",
+      stderr: "replicas: household/0 can't be rebuilt, because crashes overlapped in all three indexes\n",
+    }
+  })
+}
