@@ -734,15 +734,18 @@ test "with no index to answer, a lookup has to be asked again, and names none" w
 }
 
 // Any node may crash here, so some runs stop for a lost partition.
-test "lookups change no other line of a run" (actions: Actions, nodes: FewNodes, seed: Int)
-    with scenarios {
-  lines = actions.map(action => match action {
+fn reckless_script(actions: Actions, nodes: FewNodes) -> List<Text> {
+  actions.map(action => match action {
     :apply(case, household, appointment) =>
       "apply {few_keys[case]} {few_keys[household]} {few_keys[appointment]}\n"
     :crash(index, node) => "crash {index.name}/{Int(node) % nodes}\n"
     :wait(ticks) => "wait {ticks % 32}\n"
   })
+}
 
+test "lookups change no other line of a run" (actions: Actions, nodes: FewNodes, seed: Int)
+    with scenarios {
+  lines = reckless_script(actions, nodes)
   finds = Index.all.flat_map(index => few_keys.map(key => "find {index.name} {key}\n")).join("")
   command = "run --nodes {nodes} --seed {seed} --trace"
   with_tool(() => {
@@ -863,5 +866,40 @@ test "a run that stops with two copies left doesn't say that they're lost" with 
         + "crashed  appointment/0, losing 0 records\n",
       stderr: "replicas: household/0 can't be rebuilt, because crashes overlapped in all three indexes\n",
     }
+  })
+}
+
+// The nodes whose last crash has no `rebuilt` line after it. These lines have no ticks.
+fn nodes_left_down(output: Str) -> Set<Text> {
+  var down = Set<Text>()
+  for line in output.lines() {
+    match line.words().list() {
+      ["crashed", node, ..] => down.add(node.trim_suffix(","))
+      ["rebuilt", node, ..] => down.swap_remove(node)
+      else => {}
+    }
+  }
+
+  down
+}
+
+test "a run that stops gives just the reason that its own lines bear out" (
+  actions: Actions,
+  nodes: FewNodes,
+  seed: Int,
+) with scenarios {
+  input = reckless_script(actions, nodes).join("")
+  with_tool(() => {
+    outcome = run_command("run --no-ticks --nodes {nodes} --seed {seed}", input: input)
+    down = nodes_left_down(outcome.stdout)
+    if down.is_empty() {
+      expect outcome.exit_code == 0 and outcome.stderr == ""
+      return
+    }
+
+    expect outcome.exit_code == 1
+    expect Index.all.all(index => down.any(node => node.starts_with(index.name)))
+    reason = "can't be rebuilt, because crashes overlapped in all three indexes"
+    expect down.any(node => outcome.stderr == "replicas: {node} {reason}\n")
   })
 }
