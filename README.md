@@ -61,7 +61,7 @@ A tab and each of these count as an ordinary space: U+00A0, U+1680, U+2000 to U+
 
 A script is refused if it has a control character (U+0000 to U+001F, or U+007F to U+009F), even in a comment or a blank line. The exceptions are a tab, an LF, and a CR just before an LF.
 
-The program exits with 1 if crashes overlap in all three indexes so that a partition can't be rebuilt, with 2 for a bad option or script, and with 102 if memory runs out.
+The program exits with 1 if crashes overlap in all three indexes so that a partition can't be rebuilt, with 2 for a bad option or script, and with 102 if memory runs out. An exit with 1 needn't mean that a record was lost, only that the nodes can't rule it out.
 
 A million applications take about 20 seconds and 1.3 GB of memory, and withdrawing them all takes about two and a half times as long and 1.8 GB. Apart from those lookups, idle nodes don't slow a run down, but `--nodes 1000000` needs about 2.4 GB. Each crash sends a packet to every neighbor, so 5,000 crashes in one tick with `--nodes 1000` need about 1 GB.
 

@@ -95,7 +95,7 @@ fn main() -> u8 {
     return match e {
       PartitionLost(lost) => io.report(
         1,
-        "replicas: {lost.id} can't be rebuilt, because all three indexes lost their copies",
+        "replicas: {lost.id} can't be rebuilt, because crashes overlapped in all three indexes",
       )
       script.InvalidLine(line) =>
         io.report(2, "replicas: line {line.number}: {line.problem.message}")

@@ -178,17 +178,17 @@ test "a crash doesn't count a reservation as a record" with scenarios {
         + "  100  crashed  case/0, losing 1 record, and 2 in progress\n"
         + "  100  crashed  household/0, losing 1 record\n"
         + "  100  crashed  appointment/0, losing 1 record\n",
-      stderr: "replicas: household/0 can't be rebuilt, because all three indexes lost their copies\n",
+      stderr: "replicas: household/0 can't be rebuilt, because crashes overlapped in all three indexes\n",
     }
   })
 }
 
-test "losing all three copies exits with 1" with scenarios {
+test "crashes that overlap in all three indexes exit with 1" with scenarios {
   with_tool(() => {
     outcome = run_command("run", input: "crash case/0\ncrash household/1\ncrash appointment/2")
     expect outcome.exit_code == 1
     expect outcome.stderr
-      == "replicas: household/1 can't be rebuilt, because all three indexes lost their copies\n"
+      == "replicas: household/1 can't be rebuilt, because crashes overlapped in all three indexes\n"
   })
 }
 

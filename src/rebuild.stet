@@ -20,7 +20,7 @@ pub fn Node.replacement(id: NodeId, layout: Layout, roster: Roster) -> Node {
 
 pub fn Node.is_serving(self) -> Bool { @awaited.is_empty() and not @is_lost() }
 
-// All three nodes of some chain lost their copies, so this partition can never be trusted again.
+// All three nodes of some chain were wiped, so nobody can say whether they had a record.
 pub fn Node.is_lost(self) -> Bool { @gaps.has(:case) and @gaps.has(:appointment) }
 
 fn Node.answer(self, asker: NodeId) -> Packet? {
