@@ -1,7 +1,7 @@
 # Notes
 
 ## Open questions
-- **Should an index with a node that's rebuilding ever answer for another?** It doesn't, since the missing node may have had a record with that key. For a unique key whose holder is on one of its serving nodes, it could answer, but the lookup goes on to the next index instead.
+None.
 
 ## Rules that must always hold
 1. A key that's declared unique has one holder at a time. Its next holder is never shown or announced as accepted before the last one's `withdrew` line.
@@ -36,9 +36,11 @@
 - A bad script prints nothing on standard output. Only its first bad line is named, counting by LF, and a control character comes before any other mistake in that line. A script that isn't UTF-8 is refused as that, with no line.
 - A request to withdraw an application that has no verdict stays at the office until it has one. Only the first request for an application counts, even if that one is ignored.
 - An application that's handed in after a `withdraw` line, and shares a unique key with the one being withdrawn, waits at the office until that request is done or ignored. No node lists it meanwhile.
+- A move, which is a `withdraw` and then an `apply`, gives up the old appointment even if the new one is refused.
 - An application that went to the nodes before a holder's `withdrew` line never gets that holder's unique key after it. It's rejected, perhaps after that line.
 - A lookup says "not known yet" if its node is serving and has a cleared copy under that key. No other index is tried then.
 - While its node is rebuilding, a lookup is answered by the first other index, in the order case, household, appointment, that's whole and has no cleared copy with that key. If there's none, it says "not known yet", with no `via`.
+- An index with a node that's rebuilding never answers for another, even for a unique key whose holder is on one of its serving nodes.
 - A lookup leaves out a copy that's `leaving` in the index that answers. Until the `withdrew` line, another index may still show it, and a crash can make it visible again.
 - A `crashed` or `rebuilt` line counts only the node's filed copies as records, and gives any others as "in progress". Those include an accepted application's copy that isn't published yet, and one that's `leaving`.
 - Nodes keep a note of each withdrawn application for good. `show`, `crashed` and `rebuilt` leave the notes out.
