@@ -55,7 +55,7 @@ The rejection stands, but applying again may then succeed, unless the key has a 
 
 While the node that a `find` goes to is rebuilding, another index answers at once, and the line names it after `via`. The other two are tried in the order case, household, appointment. An index is passed over if any of its nodes is rebuilding, or if it has an application with that key that may or may not be accepted yet. If neither can answer, the line says "not known yet, ask again".
 
-Such a lookup reads every node and every record of the index that answers, and perhaps of the one before it. So each takes about 40 ms for a million records, and a quarter of a second with `--nodes 1000000`. A lookup whose own node is serving reads only what that node has under the key.
+Such a lookup reads every node and every record of the index that answers, and perhaps of the one before it. So each takes about 20 ms for a million records, and a tenth of a second with `--nodes 1000000`. A lookup whose own node is serving reads only what that node has under the key.
 
 A tab and each of these count as an ordinary space: U+00A0, U+1680, U+2000 to U+200A, U+2028, U+2029, U+202F, U+205F and U+3000. They separate words, may indent a comment, and never end a line. Any other invisible character, such as a zero-width space (U+200B), stays a part of its word. So two keys that look alike can still differ, and both be accepted.
 
@@ -63,11 +63,43 @@ A script is refused if it has a control character (U+0000 to U+001F, or U+007F t
 
 The program exits with 1 if crashes overlap in all three indexes so that a partition can't be rebuilt, with 2 for a bad option or script, and with 102 if memory runs out. An exit with 1 needn't mean that a record was lost, only that the nodes can't rule it out.
 
-A million applications take about 20 seconds and 1.3 GB of memory, and withdrawing them all takes about two and a half times as long and 1.8 GB. Apart from those lookups, idle nodes don't slow a run down, but `--nodes 1000000` needs about 2.4 GB. Each crash sends a packet to every neighbor, so 5,000 crashes in one tick with `--nodes 1000` need about 1 GB.
+## Sizing a run
 
-Two kinds of run are slow, because nodes neither remember rejections nor queue those who wait for a key:
-- At `--loss 99`, a thousand applications take about a minute. A rejection by the appointment node has to get through three hops in a row, which takes about 20 million ticks.
-- Applications that share a case number, and are each rejected further down, get the key one reminder at a time. So 16,000 of them take about 25 seconds, and twice as many take four times as long.
+Add up the rows that apply. They were measured with short keys and the default `--loss`, and are mostly right to within a factor of two. A busy machine can take two or three times as long.
+
+A crashed node asks each of its *neighbors* for its copies. A case or appointment node has `--nodes` of them, and a household node has twice as many. So a crash in `random` has a third more than `--nodes`, on average.
+
+| For each | Time | Memory |
+|-|-|-|
+| million `--nodes`, however long they're idle | 1 s | 1.4 GB |
+| million applications in `random` | 10 s | 1.3 GB |
+| million applications that a script hands in at once | 20 s | 2.1 GB |
+| million withdrawals | 20 s | 0.6 GB in `random`, and 1.6 GB at once |
+| million neighbors, added up over all crashes | 2 s | 0.1 GB, kept for good. Crashing the same node again adds none |
+| million neighbors of the crashes that overlap, as about ten do in `random` | | 0.2 GB more |
+| crash, for each million records held by then | 0.2 s, or 1 s with `--nodes 1` | |
+
+`--repeats 50 --loss 0` makes a script's applications take three times as long, and half as much memory again.
+
+Two kinds of run are slow, because nodes neither remember rejections nor queue those who wait for a key. **They multiply,** as the last column below shows.
+- A rejection by the appointment node has to get through three hops in a row, which is slow at a high `--loss`. In `random`, about one application in fifteen is rejected there.
+- Applications that share a unique case number or household code, and are each rejected further down, *queue* for that key and get it one reminder at a time. Twice as many take four times as long, and a household's queue takes up to twice as long as a case number's.
+
+| `--loss` | Applications and neighbors take | 1,000 rejections for an appointment add | A queue of 1,000 adds |
+|-|-|-|-|
+| 10 | the times above | next to nothing | 0.1 s |
+| 50 | 1.5 times as long | next to nothing | 0.6 s |
+| 70 | 3 times | next to nothing | 2.6 s |
+| 90 | 15 to 40 times | 0.6 s | 65 s |
+| 99 | 400 times | 8 minutes | 20 hours, going by a queue of 50, which takes 3 minutes |
+
+| For example | By these rules | Measured |
+|-|-|-|
+| `random --nodes 1000000 --crashes 20` | 1.4 + 2.7 + 2.7 = 6.8 GB | 7.3 GB |
+| 2,000 household nodes crash in turn, with `--nodes 10000` | 40 million neighbors, so 4 GB | 3.4 GB |
+| `random --applications 300000 --nodes 100 --crashes 2000` | 3 + 2,000 × 0.15 × 0.2 = 63 s, as half the records are held on average | 57 s |
+| 16,000 from one unique household, for a taken appointment | 16 × 16 × 0.1 = 26 s, or up to twice that | 34 s |
+| `random --applications 0 --crashes 3 --nodes 100000 --loss 90` | 0.4 × 2 × 15 = 12 s | 10 s |
 
 ## How it works
 
