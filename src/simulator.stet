@@ -218,6 +218,7 @@ fn Simulator.tick(edit self) {
   }
 
   while @lobby.take_ready() is some(application) {
+    // Without this, the proof needs a long search.
     invariant every other: Application { @has_applied(other) == (old self).has_applied(other) }
     invariant every other: Application {
       if (old self).has_sent(other) { @has_sent(other) }
