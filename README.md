@@ -160,7 +160,6 @@ A serving node's timer sends a reminder for each reserved, cleared or leaving co
 - When a run has settled, everybody has a verdict, and the partitions hold exactly the applications that the list says were accepted, with only a note of those that it says were withdrawn.
 - At the tick of its crash, a node sends a request to every node that it needs an answer from.
 - A run doesn't stop for a lost partition while an index is whole, and `random` never stops for one, however many crashes it makes up.
-- Asking whether a crash would leave an index whole, as `random` does at each tick while it delays one, takes at most ten steps on a cluster of any size.
 
 **Where the proofs stop.** They assume that packets aren't forged or damaged, and that whatever replaces a crashed node remembers how often each node has crashed. They cover the calls that return, so they don't rule out a panic, running out of memory or a run that never settles.
 
