@@ -145,6 +145,9 @@ fn Node.reject(edit self, application: Application, clash: Clash) -> Reaction {
   @send_back(application, :reject(clash), :rejected(application, clash))
 }
 
+// The other nodes hide a record until the case node, which hears the verdict last, publishes it. A
+// node that showed it sooner could crash with the only copy of the verdict, and a rival could then
+// win the key.
 fn Node.publish(edit self, application: Application) -> Reaction {
   @partition.advance(application, :filed)
   Reaction { packet: @pass_on(application) }
