@@ -903,3 +903,183 @@ test "a run that stops gives just the reason that its own lines bear out" (
     expect down.any(node => outcome.stderr == "replicas: {node} {reason}\n")
   })
 }
+
+test "a move gives up the old appointment, even if the new one is refused" with scenarios {
+  script = [
+    "apply C1 H1 A1",
+    "settle",
+    "apply C2 H2 A2",
+    "settle",
+    "withdraw #1",
+    "apply C1 H1 A2",
+    "settle",
+    "find case C1",
+    "find appointment A1",
+    "find appointment A2",
+  ]
+
+  expect_printed("", script, [
+    "accepted #1 (C1 H1 A1)",
+    "accepted #2 (C2 H2 A2)",
+    "withdrew #1 (C1 H1 A1)",
+    "rejected #3 (C1 H1 A2): appointment reference A2 belongs to #2",
+    "lookup   case C1: nothing",
+    "lookup   appointment A1: nothing",
+    "lookup   appointment A2: #2 (C2 H2 A2)",
+    "2 accepted (1 later withdrawn) and 1 rejected.",
+  ])
+}
+
+test "a file may begin with a byte order mark, and a rejection names the chain's first clash"
+    with scenarios {
+  script = [
+    "\u{feff}apply C1 H1 A1",
+    "settle",
+    " \u{200b}\u{2060}",
+    "apply C1 H1 A1",
+    "settle",
+    "apply C3 H1 A1",
+    "settle",
+    "apply C3 H4 A4",
+  ]
+
+  lines = [
+    "accepted #1 (C1 H1 A1)",
+    "rejected #2 (C1 H1 A1): case number C1 belongs to #1",
+    "rejected #3 (C3 H1 A1): household code H1 belongs to #1",
+    "accepted #4 (C3 H4 A4)",
+    "2 accepted and 2 rejected.",
+    "Every partition holds exactly the accepted records that belong there.",
+  ]
+
+  with_tool(() => {
+    scenarios.write_file("day.txt", "{script.join("\n")}\n")
+    expect run_command(
+      "run day.txt --no-ticks --unique appointment --unique household --unique case"
+    ) == CommandResult { stdout: "{lines.join("\n")}\n" }
+  })
+}
+
+test "the one index that's whole answers for both of the others" with scenarios {
+  script = [
+    "apply C1 H1 A1",
+    "settle",
+    "crash case/0",
+    "crash household/0",
+    "find case C1",
+    "find household H1",
+    "find appointment A1",
+    "show",
+  ]
+
+  expect_printed("--nodes 1", script, [
+    "accepted #1 (C1 H1 A1)",
+    "crashed  case/0, losing 1 record",
+    "crashed  household/0, losing 1 record",
+    "lookup   case C1 via appointment: #1 (C1 H1 A1)",
+    "lookup   household H1 via appointment: #1 (C1 H1 A1)",
+    "lookup   appointment A1: #1 (C1 H1 A1)",
+    "node     case/0 (rebuilding): nothing",
+    "node     household/0 (rebuilding): nothing",
+    "node     appointment/0: #1 (C1 H1 A1) filed",
+    "rebuilt  household/0 with 1 record",
+    "rebuilt  case/0 with 1 record",
+    "1 accepted and 0 rejected.",
+  ])
+}
+
+test "a node that has only a cleared copy says to ask again, just for that key" with scenarios {
+  input = "apply C1 H1 A1\nwait 14\nfind case C1\nfind household H1\nfind household H2\nshow\n"
+  events = [
+    "   14  accepted #1 (C1 H1 A1)",
+    "   14  lookup   case C1: #1 (C1 H1 A1)",
+    "   14  lookup   household H1: not known yet, ask again",
+    "   14  lookup   household H2: nothing",
+    "   14  node     case/0: #1 (C1 H1 A1) filed",
+    "   14  node     household/0: #1 (C1 H1 A1) cleared",
+    "   14  node     appointment/0: #1 (C1 H1 A1) cleared",
+  ]
+
+  with_tool(() => {
+    expect run_on_one_reliable_chain(input) == finished(events, accepted: 1)
+  })
+}
+
+test "while a withdrawal is under way, indexes may differ and no node lists the newcomer"
+    with scenarios {
+  script = [
+    "apply C1 H1 A1",
+    "settle",
+    "withdraw #1",
+    "apply C2 H2 A1",
+    "find case C1",
+    "find appointment A1",
+    "show",
+  ]
+
+  expect_printed("--nodes 1", script, [
+    "accepted #1 (C1 H1 A1)",
+    "lookup   case C1: nothing",
+    "lookup   appointment A1: #1 (C1 H1 A1)",
+    "node     case/0: #1 (C1 H1 A1) leaving",
+    "node     household/0: #1 (C1 H1 A1) filed",
+    "node     appointment/0: #1 (C1 H1 A1) filed",
+    "withdrew #1 (C1 H1 A1)",
+    "accepted #2 (C2 H2 A1)",
+    "2 accepted (1 later withdrawn) and 0 rejected.",
+  ])
+}
+
+test "--trace prints each hop of a withdrawal" with scenarios {
+  script = ["apply C1 H1 A1", "settle", "wait 3", "withdraw #1"]
+  expect_printed("--trace --nodes 1 --loss 0 --repeats 0", script, [
+    "case/0 -> household/0: reserve #1",
+    "household/0 -> appointment/0: reserve #1",
+    "appointment/0 -> household/0: clear #1",
+    "household/0 -> case/0: clear #1",
+    "accepted #1 (C1 H1 A1)",
+    "case/0 -> household/0: publish #1",
+    "household/0 -> appointment/0: publish #1",
+    "case/0 -> household/0: withdraw #1",
+    "household/0 -> appointment/0: withdraw #1",
+    "appointment/0 -> household/0: confirm withdrawal of #1",
+    "household/0 -> case/0: confirm withdrawal of #1",
+    "withdrew #1 (C1 H1 A1)",
+    "1 accepted (1 later withdrawn) and 0 rejected.",
+  ])
+}
+
+test "a withdrawal's number has to be written as the output writes it" with scenarios {
+  with_tool(() => {
+    expect run_command("run", input: "apply C1 H1 A1\nshow\nwithdraw #01\n")
+      == CommandResult { exit_code: 2, stderr: "replicas: line 3: expected withdraw #NUMBER\n" }
+  })
+}
+
+test "a made-up day has withdrawals, a move and crashes, at the ticks that its seed gives"
+    with scenarios {
+  lines = [
+    "    1  crashed  case/2, losing 0 records, and 2 in progress",
+    "    5  rebuilt  case/2 with 0 records, and 1 in progress",
+    "    9  accepted #5 (C5 H5 A5)",
+    "   22  accepted #2 (C2 H2 A2)",
+    "   32  accepted #1 (C1 H1 A1)",
+    "   41  withdrew #1 (C1 H1 A1)",
+    "   49  rejected #3 (C1 H1 A2): appointment reference A2 belongs to #2",
+    "   49  ignored  withdraw #3: it was rejected",
+    "   57  accepted #4 (C1 H1 A4)",
+    "  100  crashed  case/0, losing 0 records",
+    "  103  rebuilt  case/0 with 0 records",
+    "  122  accepted #8 (C8 H8 A8)",
+    "  122  accepted #6 (C6 H6 A6)",
+    "  128  accepted #7 (C7 H7 A7)",
+    "  183  withdrew #2 (C2 H2 A2)",
+    "7 accepted (2 later withdrawn) and 1 rejected.",
+    "Every partition holds exactly the accepted records that belong there.",
+  ]
+
+  with_tool(() => {
+    expect run_command("random --applications 8 --withdrawals 3 --crashes 2 --seed 2")
+      == CommandResult { stdout: "{lines.join("\n")}\n" }
+  })
+}
