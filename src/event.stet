@@ -1,5 +1,5 @@
 // What a simulation reports, and the words for it.
-import ./application { Application, Clash, Index, Verdict }
+import ./application { Application, Clash, Index }
 import ./layout { NodeId }
 import ./message { Message, Packet }
 import ./partition { Copies, Lookup }
@@ -11,8 +11,9 @@ pub table Excuse | text: Str {
 }
 
 pub type Event =
-  | decided(Verdict)
-  | rejected_late(Application, Clash)  // The holder's withdrawal has been announced already.
+  | accepted(Application)
+  | rejected(Application, Clash, is_holder_withdrawn: Bool)
+  | withdrew(Application)
   | ignored(receipt: Int, Excuse)
   | crashed(NodeId, Copies)
   | rebuilt(NodeId, Copies)
@@ -23,12 +24,18 @@ pub type Event =
 
 pub fn Event.describe(self) -> Text {
   match self {
-    :decided(:accepted(application)) => "accepted {application}"
-    :decided(:rejected(application, clash)) =>
-      "{name_rejected_key(application, clash)} belongs to #{clash.holder.receipt}"
-    :rejected_late(application, clash) => "{name_rejected_key(application, clash)} belonged to "
-      + "#{clash.holder.receipt}, which has been withdrawn"
-    :decided(:withdrawn(application)) => "withdrew {application}"
+    :accepted(application) => "accepted {application}"
+    :rejected(application, clash, is_holder_withdrawn) => {
+      (index, holder) = (clash.index, clash.holder.receipt)
+      reason = if is_holder_withdrawn {
+        "belonged to #{holder}, which has been withdrawn"
+      } else {
+        "belongs to #{holder}"
+      }
+
+      "rejected {application}: {index.key_name} {application.key(index)} {reason}"
+    }
+    :withdrew(application) => "withdrew {application}"
     :ignored(receipt, excuse) => "ignored  withdraw #{receipt}: {excuse.text}"
     :crashed(id, copies) => "crashed  {id}, losing {count_copies(copies)}"
     :rebuilt(id, copies) => "rebuilt  {id} with {count_copies(copies)}"
@@ -45,10 +52,6 @@ pub fn Event.describe(self) -> Text {
     :delivered(packet) => "  {describe_packet(packet)}"
     :dropped(packet) => "  {describe_packet(packet)} (lost)"
   }
-}
-
-fn name_rejected_key(application: Application, clash: Clash) -> Text {
-  "rejected {application}: {clash.index.key_name} {application.key(clash.index)}"
 }
 
 fn describe_packet(packet: Packet) -> Text {

@@ -25,7 +25,7 @@ test rebuilt_line {
 }
 
 fn rejected_line(index: Index) -> Text {
-  Event.decided(:rejected(form(7, 1, 2, 3), Clash { index, holder: form(5, 1, 2, 3) })).describe()
+  Event.rejected(form(7, 1, 2, 3), Clash { index, holder: form(5, 1, 2, 3) }, false).describe()
 }
 
 test rejected_line {
@@ -41,7 +41,8 @@ test "a late rejection says that the holder of any kind of key has been withdraw
     (Index.appointment, "appointment reference A3"),
   )
 
-  expect Event.rejected_late(form(7, 1, 2, 3), Clash { index, holder: form(5, 1, 2, 3) }).describe()
+  expect Event.rejected(form(7, 1, 2, 3), Clash { index, holder: form(5, 1, 2, 3) }, true)
+      .describe()
     == "rejected #7 (C1 H2 A3): {key} belonged to #5, which has been withdrawn"
 }
 

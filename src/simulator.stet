@@ -277,14 +277,11 @@ fn Simulator.submit(edit self, application: Application) {
 fn Simulator.hear(edit self, verdict: Verdict) {
   proved require @cluster.is_true(verdict)
 
-  // A key is never said to belong to an application whose withdrawal has been announced.
+  // A holder is said to be withdrawn as soon as its withdrawal has been announced, and no sooner.
   claim before Observer.note(_, event) {
-    if event is :decided(:rejected(_, clash)) { not (old @verdicts).has(:withdrawn(clash.holder)) }
-  }
-
-  // Nor is a holder said to be withdrawn any sooner.
-  claim before Observer.note(_, event) {
-    if event is :rejected_late(_, clash) { (old @verdicts).has(:withdrawn(clash.holder)) }
+    if event is :rejected(_, clash, is_holder_withdrawn) {
+      is_holder_withdrawn == (old @verdicts).has(:withdrawn(clash.holder))
+    }
   }
 
   proof if verdict is :rejected(_, clash) {
@@ -302,12 +299,8 @@ fn Simulator.hear(edit self, verdict: Verdict) {
 
 // A rejection can arrive after its holder's withdrawal, which ended the term that they clashed in.
 fn Simulator.announcement(self, verdict: Verdict) -> Event {
-  if verdict is :rejected(application, clash)
-      and @ledger.has_ended(clash.index, clash.holder.tenure(clash.index)) {
-    return :rejected_late(application, clash)
-  }
-
-  :decided(verdict)
+  :rejected(application, clash) = verdict else return :accepted(verdict.application())
+  :rejected(application, clash, @ledger.has_ended(clash.index, clash.holder.tenure(clash.index)))
 }
 
 // This is called once for each request to withdraw, when both it and the verdict are in.
@@ -334,7 +327,7 @@ fn Simulator.finish_withdrawal(edit self, application: Application) {
 
   if not @withdrawing.swap_remove(application) { return }
   @verdicts.push(:withdrawn(application))
-  Observer.note(@now, :decided(:withdrawn(application)))
+  Observer.note(@now, :withdrew(application))
   @ledger.free_keys(application, @cluster.layout.unique)
   @lobby.close_request(application)
 }

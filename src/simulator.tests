@@ -237,11 +237,11 @@ fn check_events(requests: Requests, unique_indexes: [Index]) -> Set<Int> {
   for call in Observer.note.calls {
     var seen = List<Application>()
     match call.args.event {
-      :decided(:accepted(application)) => {
+      :accepted(application) => {
         expect accepted.add(application.receipt)
         seen.push(application)
       }
-      :decided(:rejected(application, clash)) | :rejected_late(application, clash) => {
+      :rejected(application, clash, _) => {
         Clash { index, holder } = clash
         expect rejected.add(application.receipt) and unique_indexes.has(index)
         expect holder.key(index) == application.key(index)
@@ -251,7 +251,7 @@ fn check_events(requests: Requests, unique_indexes: [Index]) -> Set<Int> {
 
         blamed.add(holder.receipt)
       }
-      :decided(:withdrawn(application)) => {
+      :withdrew(application) => {
         expect accepted.has(application.receipt) and withdrawn.add(application.receipt)
         holders.swap_remove(application.receipt)
       }

@@ -11,8 +11,9 @@ test "a busy day with crashes passes the audit" (seed: Int, unique_indexes: List
 
   tally = audit.audit(simulator.cluster, simulator.verdicts)
   expect tally.accepted + tally.rejected == 60
-  expect Observer.note.calls.count(call => call.args.event is :decided(_)) == 60
-  expect Observer.note.calls.count(call => call.args.event is :crashed(_, _)) == 8
+  events = Observer.note.calls.map(call => call.args.event)
+  expect events.count(event => event is :accepted(_) | :rejected(_, _, _) | :withdrew(_)) == 60
+  expect events.count(event => event is :crashed(_, _)) == 8
 }
 
 // The network's seed is fixed, so any difference between two days comes from the workload.
@@ -87,9 +88,8 @@ test "some withdrawals follow their verdicts at once, some long after, and keys 
   var accepted_at = Map<Int, i128>(), gaps = List<i128>()
   for call in Observer.note.calls {
     match call.args.event {
-      :decided(:accepted(application)) => accepted_at[application.receipt] = call.args.tick
-      :decided(:withdrawn(application)) =>
-        gaps.push(call.args.tick - accepted_at[application.receipt])
+      :accepted(application) => accepted_at[application.receipt] = call.args.tick
+      :withdrew(application) => gaps.push(call.args.tick - accepted_at[application.receipt])
       else => {}
     }
   }
