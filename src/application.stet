@@ -75,14 +75,16 @@ pub Application is Shown {
 // The reason for a rejection: `holder` was accepted with the same key in `index`, in the same term.
 pub data Clash { index: Index, holder: Application }
 
-// What a case node tells the office. Only an accepted application can go on to be withdrawn.
-pub type Verdict = accepted(Application) | rejected(Application, Clash) | withdrawn(Application)
+pub type Verdict = accepted(Application) | rejected(Application, Clash)
 
 pub fn Verdict.application(self) -> read Application {
   match self {
-    :accepted(application) | :rejected(application, _) | :withdrawn(application) => application
+    :accepted(application) | :rejected(application, _) => application
   }
 }
+
+// What a case node tells the office. Only an accepted application can go on to be withdrawn.
+pub type Report = decided(Verdict) | withdrawn(Application)
 
 test "the chain is the same in both directions" {
   index = each(Index.all)

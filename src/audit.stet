@@ -1,5 +1,5 @@
-// Compares what the nodes hold at the end of a run with the verdicts that the office heard.
-import ./application { Application, Index, Verdict }
+// Compares what the nodes hold at the end of a run with the reports that the office heard.
+import ./application { Application, Index, Report }
 import ./cluster { Cluster }
 import ./layout { Layout, NodeId }
 
@@ -12,43 +12,48 @@ pub type Violation =
   | groundless_rejection(Application)
   | wrong_contents(NodeId)
 
-pub fn audit(cluster: Cluster, verdicts: [Verdict]) -> Tally {
-  var accepted =
-    Set.of(verdicts.filter_map(verdict => if verdict is :accepted(one) { one } else { none }))
-  check_keys(cluster.layout, verdicts)
-  check_rejections(cluster.layout, accepted, verdicts)
+pub fn audit(cluster: Cluster, reports: [Report]) -> Tally {
+  var accepted = Set.of(reports.filter_map(accepted_application))
+  check_keys(cluster.layout, reports)
+  check_rejections(cluster.layout, accepted, reports)
   tally = Tally {
     accepted: accepted.size,
-    rejected: verdicts.count(verdict => verdict is :rejected(_, _)),
-    withdrawn: verdicts.count(verdict => verdict is :withdrawn(_)),
+    rejected: reports.count(report => report is :decided(:rejected(_, _))),
+    withdrawn: reports.count(report => report is :withdrawn(_)),
   }
 
-  for verdict in verdicts {
-    if verdict is :withdrawn(application) { accepted.swap_remove(application) }
+  for report in reports {
+    if report is :withdrawn(application) { accepted.swap_remove(application) }
   }
 
   check_partitions(cluster, accepted)
   tally
 }
 
+fn accepted_application(report: Report) -> Application? {
+  if report is :decided(:accepted(application)) { application } else { none }
+}
+
 // A key's next holder can be announced only after the last one's withdrawal.
-fn check_keys(layout: Layout, verdicts: [Verdict]) {
+fn check_keys(layout: Layout, reports: [Report]) {
   for index in layout.unique {
     var keys = Set<Text>()
-    for verdict in verdicts {
-      key = verdict.application().key(index)
-      match verdict {
-        :accepted(_) => if not keys.add(key) { fail Violation.shared_key(index, key) }
-        :withdrawn(_) => keys.swap_remove(key)
-        :rejected(_, _) => {}
+    for report in reports {
+      match report {
+        :decided(:accepted(holder)) => {
+          key = holder.key(index)
+          if not keys.add(key) { fail Violation.shared_key(index, key) }
+        }
+        :decided(:rejected(_, _)) => {}
+        :withdrawn(leaver) => keys.swap_remove(leaver.key(index))
       }
     }
   }
 }
 
-fn check_rejections(layout: Layout, accepted: Set<Application>, verdicts: [Verdict]) {
-  for verdict in verdicts {
-    :rejected(application, clash) = verdict else continue
+fn check_rejections(layout: Layout, accepted: Set<Application>, reports: [Report]) {
+  for report in reports {
+    :decided(:rejected(application, clash)) = report else continue
     is_real = layout.unique.has(clash.index)
       and accepted.has(clash.holder)
       and clash.holder != application

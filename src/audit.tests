@@ -1,10 +1,12 @@
-import ./application { Clash }
+import ./application { Clash, Verdict }
 import ./samples { form }
 
 const ada = form(1, 1, 1, 1)
 const rival = form(2, 1, 2, 2)
 const relative = form(3, 3, 1, 3)
 const case_node = NodeId { index: :case, number: 0 }
+
+fn accepted(application: Application) -> Report { :decided(:accepted(application)) }
 
 fn cluster_with_ada() -> Cluster {
   var cluster = Cluster(Layout { nodes_per_index: 1, unique: [:case] })
@@ -14,15 +16,13 @@ fn cluster_with_ada() -> Cluster {
 }
 
 test "a sound run is counted" {
-  verdicts: List<Verdict> = [:accepted(ada), :rejected(rival, Clash { index: :case, holder: ada })]
-  expect audit(cluster_with_ada(), verdicts) == Tally { accepted: 1, rejected: 1 }
+  rejection = Verdict.rejected(rival, Clash { index: :case, holder: ada })
+  reports: List<Report> = [accepted(ada), :decided(rejection)]
+  expect audit(cluster_with_ada(), reports) == Tally { accepted: 1, rejected: 1 }
 }
 
 test "a shared key is found" {
-  expect audit(cluster_with_ada(), [:accepted(ada), :accepted(rival)]) fails :shared_key(
-    :case,
-    "C1",
-  )
+  expect audit(cluster_with_ada(), [accepted(ada), accepted(rival)]) fails :shared_key(:case, "C1")
 }
 
 test "a groundless rejection is found" {
@@ -33,35 +33,37 @@ test "a groundless rejection is found" {
     Verdict.rejected(ada, Clash { index: :case, holder: rival }),
   )
 
-  expect audit(cluster_with_ada(), [:accepted(ada), verdict]) fails :groundless_rejection(_)
+  expect audit(cluster_with_ada(), [accepted(ada), :decided(verdict)]) fails :groundless_rejection(
+    _
+  )
 }
 
 test "a missing record, an extra one and a leftover reservation are found" {
   var cluster = cluster_with_ada()
-  expect audit(cluster, [:accepted(ada), :accepted(relative)]) fails :wrong_contents(case_node)
-  expect audit(cluster, [:accepted(relative)]) fails :wrong_contents(case_node)
+  expect audit(cluster, [accepted(ada), accepted(relative)]) fails :wrong_contents(case_node)
+  expect audit(cluster, [accepted(relative)]) fails :wrong_contents(case_node)
   expect audit(cluster, []) fails :wrong_contents(case_node)
   _ = cluster.submit(relative)
-  expect audit(cluster, [:accepted(ada)]) fails :wrong_contents(case_node)
+  expect audit(cluster, [accepted(ada)]) fails :wrong_contents(case_node)
 }
 
 test "a shared key is found in every unique index" {
   cluster = Cluster(Layout { nodes_per_index: 1, unique: Index.all })
   index = each(Index.all)
   other = [form(2, 1, 2, 2), form(2, 2, 1, 2), form(2, 2, 2, 1)][Int(index)]
-  expect audit(cluster, [:accepted(ada), :accepted(other)]) fails :shared_key(index, ada.key(index))
+  expect audit(cluster, [accepted(ada), accepted(other)]) fails :shared_key(index, ada.key(index))
 }
 
 test "a copy that's lost or not yet filed is found in every index" {
   var wiped = cluster_with_ada()
   id = NodeId { index: each(Index.all), number: 0 }
   wiped.crash(id)
-  expect audit(wiped, [:accepted(ada)]) fails :wrong_contents(id)
+  expect audit(wiped, [accepted(ada)]) fails :wrong_contents(id)
 
   var unpublished = Cluster(wiped.layout)
   _ = unpublished.submit(ada)
   for position in 0..4 { _ = unpublished.deliver(position) }
-  expect audit(unpublished, [:accepted(ada)]) fails :wrong_contents(NodeId {
+  expect audit(unpublished, [accepted(ada)]) fails :wrong_contents(NodeId {
     index: :household,
     number: 0,
   })
@@ -69,18 +71,18 @@ test "a copy that's lost or not yet filed is found in every index" {
 
 test "a withdrawn record is counted, and mustn't be held" {
   var cluster = cluster_with_ada()
-  verdicts: List<Verdict> = [:accepted(ada), :withdrawn(ada)]
-  expect audit(cluster, verdicts) fails :wrong_contents(case_node)
+  reports: List<Report> = [accepted(ada), :withdrawn(ada)]
+  expect audit(cluster, reports) fails :wrong_contents(case_node)
   _ = cluster.withdraw(ada)
   for position in 6..10 { _ = cluster.deliver(position) }
-  expect audit(cluster, verdicts) == Tally { accepted: 1, rejected: 0, withdrawn: 1 }
-  expect audit(cluster, [:accepted(ada)]) fails :wrong_contents(case_node)
+  expect audit(cluster, reports) == Tally { accepted: 1, rejected: 0, withdrawn: 1 }
+  expect audit(cluster, [accepted(ada)]) fails :wrong_contents(case_node)
 }
 
 test "a key can change hands only after a withdrawal" {
   layout = cluster_with_ada().layout
-  check_keys(layout, [:accepted(ada), :withdrawn(ada), :accepted(rival)])
-  expect check_keys(layout, [:accepted(ada), :accepted(rival), :withdrawn(ada)]) fails :shared_key(
+  check_keys(layout, [accepted(ada), :withdrawn(ada), accepted(rival)])
+  expect check_keys(layout, [accepted(ada), accepted(rival), :withdrawn(ada)]) fails :shared_key(
     :case,
     "C1",
   )

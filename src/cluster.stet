@@ -2,7 +2,7 @@
 // lose, repeat, delay and reorder packets as it likes, and crash any node at any moment.
 part guarantees, progress
 
-import ./application { Application, Clash, Index, Tenure, Verdict }
+import ./application { Application, Clash, Index, Report, Tenure, Verdict }
 import ./layout { Layout, NodeId }
 import ./message { Packet }
 import ./node { Node }
@@ -112,6 +112,12 @@ pub spec fn Cluster.is_true(self, verdict: Verdict) -> Bool {
       and @layout.unique.has(clash.index)
       and clash.holder.key(clash.index) == application.key(clash.index)
       and clash.holder.term(clash.index) == application.term(clash.index)
+  }
+}
+
+pub spec fn Cluster.bears_out(self, report: Report) -> Bool {
+  match report {
+    :decided(verdict) => @is_true(verdict)
     :withdrawn(application) => @is_withdrawn(application)
   }
 }
@@ -130,8 +136,8 @@ pub fn Cluster.new(layout: Layout) -> Cluster {
   cluster
 }
 
-pub fn Cluster.submit(edit self, application: Application) -> Verdict? {
-  claim if result is some(verdict) { @is_true(verdict) }
+pub fn Cluster.submit(edit self, application: Application) -> Report? {
+  claim if result is some(report) { @bears_out(report) }
   claim every other: Application {
     @was_submitted(other) == (other == application or (old self).was_submitted(other))
   }
@@ -149,12 +155,12 @@ pub fn Cluster.submit(edit self, application: Application) -> Verdict? {
   proof safety.submitting_is_safe(was, @state(), @packets, application, reaction)
   proof safety.submitting_makes_headway(was, @state(), @packets, application, reaction)
   if reaction.packet is some(packet) { @packets.push(packet) }
-  reaction.verdict
+  reaction.report
 }
 
-pub fn Cluster.withdraw(edit self, application: Application) -> Verdict? {
+pub fn Cluster.withdraw(edit self, application: Application) -> Report? {
   proved require @is_accepted(application)
-  claim if result is some(verdict) { @is_true(verdict) }
+  claim if result is some(report) { @bears_out(report) }
   claim every other: Application {
     @was_recalled(other) == (other == application or (old self).was_recalled(other))
   }
@@ -167,13 +173,13 @@ pub fn Cluster.withdraw(edit self, application: Application) -> Verdict? {
   track(edit @busy, edit @down, @nodes[id])
   proof safety.withdrawing_is_safe(was, @state(), @packets, application, reaction)
   if reaction.packet is some(packet) { @packets.push(packet) }
-  reaction.verdict
+  reaction.report
 }
 
 // The packet stays in the network, where it can be delivered again until it's discarded.
-pub fn Cluster.deliver(edit self, position: Size) -> Verdict? {
+pub fn Cluster.deliver(edit self, position: Size) -> Report? {
   require position < @packets.size
-  claim if result is some(verdict) { @is_true(verdict) }
+  claim if result is some(report) { @bears_out(report) }
   claim safety.has_helped_rebuild(
     (old self).state(),
     @state(),
@@ -206,7 +212,7 @@ pub fn Cluster.deliver(edit self, position: Size) -> Verdict? {
         @state(),
         application,
         reaction.packet,
-        reaction.verdict,
+        reaction.report,
         hops - 1,
       )
     }
@@ -215,7 +221,7 @@ pub fn Cluster.deliver(edit self, position: Size) -> Verdict? {
   }
 
   if reaction.packet is some(packet) { @packets.push(packet) }
-  reaction.verdict
+  reaction.report
 }
 
 // The last packet takes this one's position.

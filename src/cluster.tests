@@ -14,11 +14,11 @@ type Trial {
   ledger: Ledger = Ledger(),
 }
 
-fn Trial.record(edit self, verdict: Verdict?) {
-  match verdict {
+fn Trial.record(edit self, report: Report?) {
+  match report {
     none => {}
-    some(:accepted(application)) => @accepted.add(application)
-    some(:rejected(application, clash)) => {
+    some(:decided(:accepted(application))) => @accepted.add(application)
+    some(:decided(:rejected(application, clash))) => {
       expect clash.holder != application and @accepted.has(clash.holder)
       expect @cluster.layout.unique.has(clash.index)
       expect clash.holder.key(clash.index) == application.key(clash.index)
@@ -34,21 +34,21 @@ fn Trial.record(edit self, verdict: Verdict?) {
 
 fn Trial.submit(edit self, application: Application) {
   @submitted.add(application)
-  verdict = @cluster.submit(application)
-  @record(verdict)
+  report = @cluster.submit(application)
+  @record(report)
   @check_rules()
 }
 
 fn Trial.withdraw(edit self, application: Application) {
   @recalled.add(application)
-  verdict = @cluster.withdraw(application)
-  @record(verdict)
+  report = @cluster.withdraw(application)
+  @record(report)
   @check_rules()
 }
 
 fn Trial.deliver(edit self, position: Size) {
-  verdict = @cluster.deliver(position)
-  @record(verdict)
+  report = @cluster.deliver(position)
+  @record(report)
   @check_rules()
 }
 
@@ -351,14 +351,15 @@ test "a request that arrives after its rejection leaves no reservation behind" {
 test "in a quiet cluster, one trip decides an application" {
   var cluster = Cluster(Layout { nodes_per_index: each(1, 3), unique: Index.all })
   (ada, index) = (form(1, 1, 1, 1), each(Index.all))
-  expect decide_in_one_trip(edit cluster, ada) == :accepted(ada)
+  expect decide_in_one_trip(edit cluster, ada) == :decided(:accepted(ada))
   var trial = Trial { cluster, submitted: Set.of([ada]) }
   trial.settle()
 
   ben = [form(2, 1, 2, 2), form(2, 2, 1, 2), form(2, 2, 2, 1)][Int(index)]
-  expect decide_in_one_trip(edit trial.cluster, ben) == :rejected(ben, Clash { index, holder: ada })
+  expect decide_in_one_trip(edit trial.cluster, ben)
+    == :decided(:rejected(ben, Clash { index, holder: ada }))
   cy = form(3, 2, 2, 2)
-  expect decide_in_one_trip(edit trial.cluster, cy) == :accepted(cy)
+  expect decide_in_one_trip(edit trial.cluster, cy) == :decided(:accepted(cy))
 }
 
 test "one trip releases what a lost packet left reserved" {

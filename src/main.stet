@@ -65,7 +65,7 @@ fn run(options: Options) {
     simulator.settle()
   }
 
-  tally = audit.audit(simulator.cluster, simulator.verdicts) catch violation {
+  tally = audit.audit(simulator.cluster, simulator.reports) catch violation {
     panic("the audit found {violation}")
   }
 

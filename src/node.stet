@@ -1,7 +1,7 @@
 // The rules that each node follows. A node sees only its own state and the packets that reach it.
 part node_spec, node_duties, rebuild
 
-import ./application { Application, Clash, Index, Verdict }
+import ./application { Application, Clash, Index, Report }
 import ./layout { Layout, NodeId }
 import ./message { Message, Packet, Step }
 import ./partition { Copies, Lookup, Partition, Stage, further, was_filed }
@@ -21,8 +21,8 @@ pub type Node {
     if @id.index is :case { @partition.stage(application) != :cleared }
   }
 
-// What a node sends in response to an event. Only a case node gives verdicts to the office.
-pub data Reaction { packet: Packet? = none, verdict: Verdict? = none }
+// What a node sends in response to an event. Only a case node reports to the office.
+pub data Reaction { packet: Packet? = none, report: Report? = none }
 
 pub fn Node.new(id: NodeId, layout: Layout) -> Node {
   claim result.id == id and result.layout == layout and result.is_fresh()
@@ -142,7 +142,7 @@ fn Node.clear(edit self, application: Application) -> Reaction {
 // again.
 fn Node.reject(edit self, application: Application, clash: Clash) -> Reaction {
   if @partition.stage(application) == :reserved { @partition.release(application) }
-  @send_back(application, :reject(clash), :rejected(application, clash))
+  @send_back(application, :reject(clash), :decided(:rejected(application, clash)))
 }
 
 // The other nodes hide a record until the case node, which hears the verdict last, publishes it. A
@@ -177,12 +177,12 @@ fn Node.stage_here(self, stage: Stage) -> Stage {
 }
 
 fn Node.approve(self, application: Application) -> Reaction {
-  @send_back(application, :clear, :accepted(application))
+  @send_back(application, :clear, :decided(:accepted(application)))
 }
 
-// Sends a step up the chain, or from the top of it, gives the verdict.
-fn Node.send_back(self, application: Application, step: Step, verdict: Verdict) -> Reaction {
-  previous = @id.index.previous() else return Reaction { verdict }
+// Sends a step up the chain, or from the top of it, reports to the office.
+fn Node.send_back(self, application: Application, step: Step, report: Report) -> Reaction {
+  previous = @id.index.previous() else return Reaction { report }
   Reaction { packet: @along_chain(previous, application, step) }
 }
 

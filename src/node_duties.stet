@@ -16,16 +16,20 @@ spec fn sends(reaction: Reaction, step: Step) -> Bool {
 
 // These two go up the chain, or from the top of it to the office.
 spec fn approves(index: Index, reaction: Reaction) -> Bool {
-  if index is :case { reaction.verdict is some(:accepted(_)) } else { sends(reaction, :clear) }
+  if index is :case {
+    reaction.report is some(:decided(:accepted(_)))
+  } else {
+    sends(reaction, :clear)
+  }
 }
 
 spec fn rejects(index: Index, reaction: Reaction) -> Bool {
-  if index is :case { return reaction.verdict is some(:rejected(_, _)) }
+  if index is :case { return reaction.report is some(:decided(:rejected(_, _))) }
   reaction.packet is some(packet) and packet.message is :chain(_, :reject(_))
 }
 
 spec fn confirms(index: Index, reaction: Reaction) -> Bool {
-  if index is :case { reaction.verdict is some(:withdrawn(_)) } else { sends(reaction, :confirm) }
+  if index is :case { reaction.report is some(:withdrawn(_)) } else { sends(reaction, :confirm) }
 }
 
 // A node may leave a request unanswered only while it, or a rival of it, is in progress there.
@@ -56,7 +60,7 @@ pub spec fn has_kept_chain_going(
 ) -> Bool {
   index = was.id.index
   if not was.is_serving() { return true }
-  if index is not :case and reaction.verdict is not none { return false }
+  if index is not :case and reaction.report is not none { return false }
   match step {
     :reserve => has_answered_request(was, application, reaction)
     :clear => if was.stage(application) is not none and not has_left(was.stage(application)) {

@@ -149,12 +149,13 @@ pub spec fn Node.may_react(
   heard: Step?,
 ) -> Bool {
   (if reaction.packet is some(packet) { @may_say(packet, application, heard) })
-    and match reaction.verdict {
+    and match reaction.report {
       none => true
-      some(:accepted(subject)) => subject == application and was_filed(@stage(application))
+      some(:decided(:accepted(subject))) =>
+        subject == application and was_filed(@stage(application))
       some(:withdrawn(subject)) =>
         subject == application and @id.index is :case and @stage(application) == :withdrawn
-      some(:rejected(subject, clash)) =>
+      some(:decided(:rejected(subject, clash))) =>
         subject == application and @may_reject(application, clash, heard)
     }
 }
@@ -197,12 +198,12 @@ pub spec fn has_taken_step(
   if was.is_serving() {
     has_followed(was, now, application, step) and now.may_react(reaction, application, step)
   } else {
-    has_ignored(was, now) and reaction.packet is none and reaction.verdict is none
+    has_ignored(was, now) and reaction.packet is none and reaction.report is none
   }
 }
 
 pub spec fn has_received(was: Node, now: Node, packet: Packet, reaction: Reaction) -> Bool {
-  is_silent = reaction.packet is none and reaction.verdict is none
+  is_silent = reaction.packet is none and reaction.report is none
   if packet.sender_life < was.roster.life(packet.from) {
     return has_ignored(was, now) and is_silent
   }
@@ -210,7 +211,7 @@ pub spec fn has_received(was: Node, now: Node, packet: Packet, reaction: Reactio
   match packet.message {
     :chain(application, step) => has_taken_step(was, now, application, step, reaction)
     :ask => has_ignored(was, now)
-      and reaction.verdict is none
+      and reaction.report is none
       and (if reaction.packet is some(reply) { reply.to == packet.from and now.may_answer(reply) })
     :answer(life, answer) if life == now.life() and was.awaited.has(packet.from) =>
       has_restored(was, now, packet.from, answer) and is_silent

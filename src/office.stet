@@ -2,8 +2,8 @@
 part of simulator
 
 pub spec fn Simulator.has_verdict_on(self, application: Application) -> Bool {
-  any verdict in @verdicts {
-    verdict is not :withdrawn(_) and verdict.application() == application
+  any report in @reports {
+    report is :decided(verdict) and verdict.application() == application
   }
 }
 
@@ -21,8 +21,8 @@ pub spec fn Simulator.has_applied(self, application: Application) -> Bool {
 
 // The office has announced the withdrawal of an application with this key and term.
 spec fn Simulator.has_freed(self, index: Index, tenure: Tenure) -> Bool {
-  any verdict in @verdicts {
-    verdict is :withdrawn(leaver) and leaver.tenure(index) == tenure
+  any report in @reports {
+    report is :withdrawn(leaver) and leaver.tenure(index) == tenure
   }
 }
 
@@ -33,7 +33,7 @@ pub proof fn a_settled_run_holds_exactly_what_the_office_heard_was_accepted(
   application: Application,
 ) {
   spec cluster = simulator.cluster
-  spec belongs = simulator.verdicts.has(:accepted(application))
+  spec belongs = simulator.reports.has(:decided(:accepted(application)))
     and cluster.layout.home(id.index, application) == id
 
   require simulator.is_settled(), cluster.nodes.has(id)
@@ -45,7 +45,7 @@ pub proof fn a_settled_run_holds_exactly_what_the_office_heard_was_accepted(
   claim cluster.nodes[id].stage(application)
     == if not belongs {
       none
-    } else if simulator.verdicts.has(:withdrawn(application)) {
+    } else if simulator.reports.has(:withdrawn(application)) {
       :withdrawn
     } else {
       :filed
@@ -62,10 +62,10 @@ pub proof fn a_settled_run_holds_exactly_what_the_office_heard_was_accepted(
     nothing_is_accepted_or_held_unless_it_was_handed_in(cluster, application)
   }
 
-  prove every verdict in simulator.verdicts {
-    if verdict is :rejected(rejected, _) { not cluster.is_accepted(rejected) }
+  prove every report in simulator.reports {
+    if report is :decided(:rejected(rejected, _)) { not cluster.is_accepted(rejected) }
   } by {
-    if verdict is :rejected(rejected, clash) {
+    if report is :decided(:rejected(rejected, clash)) {
       a_rejected_application_is_never_visible(cluster, rejected, clash, :case, "")
     }
   }
@@ -85,7 +85,7 @@ pub proof fn a_unique_key_has_one_holder_at_a_time(
   require cluster.layout.unique.has(index), earlier.key(index) == later.key(index)
   require earlier.term(index) <= later.term(index)
 
-  claim simulator.verdicts.has(:withdrawn(earlier))
+  claim simulator.reports.has(:withdrawn(earlier))
 
   accepted_applications_share_no_unique_key_in_one_term(cluster, earlier, later, index)
 
@@ -108,14 +108,14 @@ proof fn a_term_ends_just_when_its_holder_is_withdrawn(
   require cluster.is_accepted(holder), cluster.layout.unique.has(index)
 
   claim simulator.ledger.has_ended(index, holder.tenure(index))
-    == simulator.verdicts.has(:withdrawn(holder))
+    == simulator.reports.has(:withdrawn(holder))
 
-  prove every verdict in simulator.verdicts {
-    if verdict is :withdrawn(leaver) and leaver.tenure(index) == holder.tenure(index) {
+  prove every report in simulator.reports {
+    if report is :withdrawn(leaver) and leaver.tenure(index) == holder.tenure(index) {
       leaver == holder
     }
   } by {
-    if verdict is :withdrawn(leaver) and leaver != holder {
+    if report is :withdrawn(leaver) and leaver != holder {
       nothing_is_withdrawn_unless_it_was_accepted_and_the_office_asked(cluster, leaver)
 
       // A term has only one holder.
@@ -131,7 +131,7 @@ pub proof fn a_withdrawal_frees_its_keys(
   newcomer: Application,
   index: Index,
 ) {
-  require simulator.verdicts.has(:withdrawn(leaver))
+  require simulator.reports.has(:withdrawn(leaver))
   claim not simulator.cluster.is_true(:rejected(simulator.ledger.stamp(newcomer), Clash {
     index,
     holder: leaver,

@@ -26,17 +26,17 @@ pub proof fn a_quiet_cluster_has_a_clear_way(cluster: Cluster, application: Appl
 
 // A new application is accepted unless it clashes, and then it's rejected and leaves nothing
 // behind.
-pub fn decide_in_one_trip(edit cluster: Cluster, application: Application) -> Verdict? {
+pub fn decide_in_one_trip(edit cluster: Cluster, application: Application) -> Report? {
   proved require cluster.has_clear_way(application) and cluster.holds_nothing_of(application)
   claim if (old cluster).has_clash(application) {
-    result is some(:rejected(subject, _))
+    result is some(:decided(:rejected(subject, _)))
       and subject == application
       and cluster.holds_nothing_of(application)
   } else {
-    result == :accepted(application)
+    result == :decided(:accepted(application))
   }
 
-  if cluster.submit(application) is some(verdict) { return verdict }
+  if cluster.submit(application) is some(report) { return report }
   follow(edit cluster, cluster.packets.size - 1, application)
 }
 
@@ -130,7 +130,7 @@ fn chase(edit cluster: Cluster, here: Index, next: Index, application: Applicati
 }
 
 // Delivers this packet, and then each one that it leads to, until there's a verdict.
-fn follow(edit cluster: Cluster, position: Size, application: Application) -> Verdict? {
+fn follow(edit cluster: Cluster, position: Size, application: Application) -> Report? {
   proved require position < cluster.packets.size
   proved require safety.is_leading(cluster.state(), cluster.packets[position], application, 4)
   claim safety.has_made_headway(
@@ -142,19 +142,19 @@ fn follow(edit cluster: Cluster, position: Size, application: Application) -> Ve
     0,
   )
 
-  var verdict = cluster.deliver(position)
+  var report = cluster.deliver(position)
   for delivered in 1..4 {
     invariant safety.has_made_headway(
       (old cluster).state(),
       cluster.state(),
       application,
       cluster.packets.last(),
-      verdict,
+      report,
       4 - delivered,
     )
 
-    if verdict is none { verdict = cluster.deliver(cluster.packets.size - 1) }
+    if report is none { report = cluster.deliver(cluster.packets.size - 1) }
   }
 
-  verdict
+  report
 }

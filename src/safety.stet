@@ -18,7 +18,7 @@ part safety/consequences
 part safety/headway
 part safety/answering
 
-import ./application { Application, Clash, Index, Verdict }
+import ./application { Application, Clash, Index, Report }
 import ./layout { Layout, NodeId }
 import ./message { Packet, Step }
 import ./node {

@@ -2,7 +2,7 @@
 part office
 
 import random
-import ./application { Application, Clash, Index, Tenure, Verdict }
+import ./application { Application, Clash, Index, Report, Tenure, Verdict }
 import ./cluster {
   Cluster, a_quiet_node_holds_exactly_the_accepted_records_that_belong_there,
   a_rejected_application_is_never_visible, no_partition_is_given_up_while_an_index_is_whole,
@@ -36,7 +36,7 @@ pub data PartitionLost { id: NodeId }
 
 pub type Simulator {
   pub readonly cluster: Cluster,
-  pub readonly verdicts: List<Verdict> = [],
+  pub readonly reports: List<Report> = [],
   lobby: Lobby,
   waiting: Set<Application> = Set(),  // Those that have gone to the nodes, and have no verdict.
   decided: Map<Int, Size> = Map(),  // Where each receipt's acceptance or rejection is in the list.
@@ -48,13 +48,15 @@ pub type Simulator {
   rng: random.Rng,
   pub readonly now: i128 = 0,  // This is wide enough to add up any number of waits.
 }
-  claim every verdict in @verdicts { @cluster.is_true(verdict) }
+  claim every report in @reports { @cluster.bears_out(report) }
   claim every application: Application {
     if @cluster.was_submitted(application) { @has_sent(application) }
   }
 
   claim every receipt, position in @decided {
-    position < @verdicts.size and @verdicts[position].application().receipt == receipt
+    position < @reports.size
+      and @reports[position] is :decided(verdict)
+      and verdict.application().receipt == receipt
   }
 
   // The nodes withdraw only what was asked for, and the office sees each such request through.
@@ -64,7 +66,7 @@ pub type Simulator {
   claim every application: Application {
     if @cluster.was_recalled(application) {
       @asked.has(application.receipt)
-        and (@withdrawing.has(application) or @verdicts.has(:withdrawn(application)))
+        and (@withdrawing.has(application) or @reports.has(:withdrawn(application)))
     }
   }
 
@@ -143,7 +145,10 @@ pub fn Simulator.withdraw(edit self, application: Application) {
   }
 
   @lobby.open_request(application)
-  if @decided.get(application.receipt) is some(position) { @take_up_request(@verdicts[position]) }
+  if @decided.get(application.receipt) is some(position)
+      and @reports[position] is :decided(verdict) {
+    @take_up_request(verdict)
+  }
 }
 
 pub fn Simulator.has_decided(self, receipt: Int) -> Bool { @decided.has(receipt) }
@@ -254,7 +259,7 @@ fn Simulator.deliver(edit self, position: Size) {
   if @traces_packets { Observer.note(@now, :delivered(@cluster.packets[position])) }
   id = @cluster.packets[position].to
   was_serving = @cluster.nodes[id].is_serving()
-  if @cluster.deliver(position) is some(verdict) { @hear(verdict) }
+  if @cluster.deliver(position) is some(report) { @hear(report) }
 
   node = @cluster.nodes[id]
   proof if @cluster.has_whole_index() {
@@ -270,17 +275,26 @@ fn Simulator.deliver(edit self, position: Size) {
 fn Simulator.submit(edit self, application: Application) {
   proved require @has_sent(application)
 
-  if @cluster.submit(application) is some(verdict) { @hear(verdict) }
+  if @cluster.submit(application) is some(report) { @hear(report) }
 }
 
-// A verdict can arrive more than once, and only the first is announced.
-fn Simulator.hear(edit self, verdict: Verdict) {
+// A report can arrive more than once, and only the first is announced.
+fn Simulator.hear(edit self, report: Report) {
+  proved require @cluster.bears_out(report)
+
+  match report {
+    :decided(verdict) => @hear_verdict(verdict)
+    :withdrawn(application) => @finish_withdrawal(application)
+  }
+}
+
+fn Simulator.hear_verdict(edit self, verdict: Verdict) {
   proved require @cluster.is_true(verdict)
 
   // A holder is said to be withdrawn as soon as its withdrawal has been announced, and no sooner.
   claim before Observer.note(_, event) {
     if event is :rejected(_, clash, is_holder_withdrawn) {
-      is_holder_withdrawn == (old @verdicts).has(:withdrawn(clash.holder))
+      is_holder_withdrawn == (old @reports).has(:withdrawn(clash.holder))
     }
   }
 
@@ -289,18 +303,23 @@ fn Simulator.hear(edit self, verdict: Verdict) {
   }
 
   application = verdict.application()
-  if verdict is :withdrawn(_) { return @finish_withdrawal(application) }
   if not @waiting.swap_remove(application) { return }
-  @decided[application.receipt] = @verdicts.size
-  @verdicts.push(verdict)
+  @decided[application.receipt] = @reports.size
+  @reports.push(:decided(verdict))
   Observer.note(@now, @announcement(verdict))
   if @asked.has(application.receipt) { @take_up_request(verdict) }
 }
 
 // A rejection can arrive after its holder's withdrawal, which ended the term that they clashed in.
 fn Simulator.announcement(self, verdict: Verdict) -> Event {
-  :rejected(application, clash) = verdict else return :accepted(verdict.application())
-  :rejected(application, clash, @ledger.has_ended(clash.index, clash.holder.tenure(clash.index)))
+  match verdict {
+    :accepted(application) => :accepted(application)
+    :rejected(application, clash) => :rejected(
+      application,
+      clash,
+      @ledger.has_ended(clash.index, clash.holder.tenure(clash.index)),
+    )
+  }
 }
 
 // This is called once for each request to withdraw, when both it and the verdict are in.
@@ -326,7 +345,7 @@ fn Simulator.finish_withdrawal(edit self, application: Application) {
   proved require @cluster.is_withdrawn(application)
 
   if not @withdrawing.swap_remove(application) { return }
-  @verdicts.push(:withdrawn(application))
+  @reports.push(:withdrawn(application))
   Observer.note(@now, :withdrew(application))
   @ledger.free_keys(application, @cluster.layout.unique)
   @lobby.close_request(application)

@@ -9,7 +9,7 @@ test "a busy day with crashes passes the audit" (seed: Int, unique_indexes: List
   Workload { applications: 60, crashes: 8 }.play(seed, edit simulator)
   simulator.settle()
 
-  tally = audit.audit(simulator.cluster, simulator.verdicts)
+  tally = audit.audit(simulator.cluster, simulator.reports)
   expect tally.accepted + tally.rejected == 60
   events = Observer.note.calls.map(call => call.args.event)
   expect events.count(event => event is :accepted(_) | :rejected(_, _, _) | :withdrew(_)) == 60
@@ -26,12 +26,16 @@ fn play_day(seed: Int, workload: Workload) -> Simulator {
 }
 
 test "a made-up day has clashes in every index, and applications that overtake each other" {
-  verdicts = play_day(1, Workload { applications: 300, crashes: 0 }).verdicts
+  reports = play_day(1, Workload { applications: 300, crashes: 0 }).reports
   for index in Index.all {
-    expect verdicts.any(verdict => verdict is :rejected(_, clash) and clash.index == index)
+    expect reports.any(report => report is :decided(:rejected(_, clash)) and clash.index == index)
   }
 
-  receipts = verdicts.map(verdict => verdict.application().receipt)
+  receipts = reports.map(report => {
+    :decided(verdict) = report else panic("this day has no withdrawals")
+    verdict.application().receipt
+  })
+
   expect receipts.sorted() == List.filled_by(300, n => n + 1)
   expect List.filled_by(300, n => receipts[n] - n).any(lead => lead > 5)
 }
@@ -63,7 +67,7 @@ test "a made-up crash sends its requests before any time passes" (seed: Int) {
 
 test "each seed makes up a day of its own" {
   days =
-    List.filled_by(10, seed => play_day(seed, Workload { applications: 40, crashes: 0 }).verdicts)
+    List.filled_by(10, seed => play_day(seed, Workload { applications: 40, crashes: 0 }).reports)
   for day in days { expect days.count(other => other == day) == 1 }
 }
 
@@ -77,7 +81,7 @@ test "a day asks to withdraw just so many different applications" (
   Workload { applications: 40, crashes: 6, withdrawals }.play(seed, edit simulator)
   simulator.settle()
 
-  tally = audit.audit(simulator.cluster, simulator.verdicts)
+  tally = audit.audit(simulator.cluster, simulator.reports)
   ignored = Observer.note.calls.count(call => call.args.event is :ignored(_, :was_rejected))
   expect tally.accepted + tally.rejected == 40 and tally.withdrawn + ignored == withdrawals
   expect not Observer.note.calls.any(call => call.args.event is :ignored(_, :asked_already))
@@ -95,5 +99,7 @@ test "some withdrawals follow their verdicts at once, some long after, and keys 
   }
 
   expect gaps.any(gap => gap < 15) and gaps.any(gap => gap > 70)
-  expect simulator.verdicts.any(verdict => verdict is :accepted(heir) and heir.terms is not none)
+  expect simulator.reports.any(
+    report => report is :decided(:accepted(heir)) and heir.terms is not none
+  )
 }

@@ -78,7 +78,7 @@ proof fn a_reminder_is_harmless(state: State, packets: [Packet], id: NodeId, pac
   }
 }
 
-// The invariant holds with and without the reaction's packet, and its verdict is true.
+// The invariant holds with and without the reaction's packet, and its report is true.
 pub spec fn is_safe_reaction(
   was: State,
   now: State,
@@ -88,7 +88,7 @@ pub spec fn is_safe_reaction(
   is_safe(now, packets)
     and keeps_acceptances(was, now)
     and (if reaction.packet is some(packet) { is_safe(now, packets + [packet]) })
-    and if reaction.verdict is some(verdict) { now.bears_out(verdict) }
+    and if reaction.report is some(report) { now.bears_out(report) }
 }
 
 proof fn reacting_is_safe(

@@ -66,13 +66,13 @@ pub spec fn has_made_headway(
   now: State,
   application: Application,
   sent: Packet?,
-  verdict: Verdict?,
+  report: Report?,
   hops: Int,
 ) -> Bool {
-  now.has_clash(application) == was.has_clash(application) and match verdict {
+  now.has_clash(application) == was.has_clash(application) and match report {
     none => sent is some(packet) and is_leading(now, packet, application, hops)
-    some(:accepted(subject)) => subject == application and not was.has_clash(application)
-    some(:rejected(subject, _)) =>
+    some(:decided(:accepted(subject))) => subject == application and not was.has_clash(application)
+    some(:decided(:rejected(subject, _))) =>
       subject == application and was.has_clash(application) and now.is_absent_from(0, application)
     some(:withdrawn(_)) => false
   }
@@ -126,7 +126,7 @@ proof fn a_due_step_makes_headway(
     now,
     subject,
     reaction.packet,
-    reaction.verdict,
+    reaction.report,
     hops_from(here, step) - 1,
   )
 
@@ -141,8 +141,8 @@ proof fn a_due_step_makes_headway(
     index == here or now.stage_at(index, subject) == was.stage_at(index, subject)
   }
 
-  prove reaction.verdict is not none or reaction.packet is not none
-  if reaction.verdict is none
+  prove reaction.report is not none or reaction.packet is not none
+  if reaction.report is none
       and reaction.packet is some(packet)
       and packet.message is :chain(_, next) {
     prove is_due(now, packet.to.index, subject, next)
@@ -165,7 +165,7 @@ pub proof fn submitting_makes_headway(
   require has_kept_chain_going(was.nodes[id], application, :reserve, reaction)
 
   claim if was.has_clear_way(application) and was.is_absent_from(0, application) {
-    has_made_headway(was, now, application, reaction.packet, reaction.verdict, 4)
+    has_made_headway(was, now, application, reaction.packet, reaction.report, 4)
   }
 
   prove keeps_lives(was, now)
@@ -193,7 +193,7 @@ pub proof fn delivering_makes_headway(
   require has_done_duty(was.nodes[id], packet, reaction)
   require is_leading(was, packet, application, hops)
 
-  claim has_made_headway(was, now, application, reaction.packet, reaction.verdict, hops - 1)
+  claim has_made_headway(was, now, application, reaction.packet, reaction.report, hops - 1)
 
   prove is_fenced(was) and is_honest(was, packet)
   prove was.nodes[id].roster.life(packet.from) == was.known_life(id, packet.from)

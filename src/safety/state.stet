@@ -44,10 +44,11 @@ pub spec fn State.is_clash(self, application: Application, clash: Clash) -> Bool
   @is_accepted(clash.holder) and are_rivals(@layout, clash.index, application, clash.holder)
 }
 
-pub spec fn State.bears_out(self, verdict: Verdict) -> Bool {
-  match verdict {
-    :accepted(application) => @is_accepted(application)
-    :rejected(application, clash) => @was_submitted(application) and @is_clash(application, clash)
+pub spec fn State.bears_out(self, report: Report) -> Bool {
+  match report {
+    :decided(:accepted(application)) => @is_accepted(application)
+    :decided(:rejected(application, clash)) =>
+      @was_submitted(application) and @is_clash(application, clash)
     :withdrawn(application) => @is_withdrawn(application)
   }
 }
