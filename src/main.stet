@@ -5,8 +5,9 @@ import ./application { Index }
 import ./audit
 import ./event { Event }
 import ./layout { Layout, NodeCount }
+import ./network { Faults, LossPercent, RepeatPercent }
 import ./script
-import ./simulator { Faults, LossPercent, Observer, PartitionLost, RepeatPercent, Simulator }
+import ./simulator { Observer, PartitionLost, Simulator }
 import ./workload { Workload }
 
 // Simulates a benefits office whose three indexes are also its three replicas.

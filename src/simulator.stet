@@ -1,7 +1,6 @@
 // Runs a cluster in ticks, on a network whose faults come from a seed, and plays the office.
 part office
 
-import random
 import ./application { Application, Clash, Index, Report, Tenure, Verdict }
 import ./cluster {
   Cluster, a_quiet_node_holds_exactly_the_accepted_records_that_belong_there,
@@ -14,18 +13,9 @@ import ./event { Event }
 import ./layout { Layout, NodeId }
 import ./ledger { Ledger }
 import ./lobby { Lobby }
+import ./network { Faults, Network }
 
 const ticks_between_reminders = 20
-
-// The chance that a packet ends its trip in any one tick, so delays vary and packets overtake.
-const arrival_percent = 50
-
-pub type LossPercent = Int where 0 <= it <= 99, "must be from 0 to 99"
-
-// Each repeat can be answered and repeated in turn, so higher rates would flood the network.
-pub type RepeatPercent = Int where 0 <= it <= 50, "must be from 0 to 50"
-
-pub data Faults { seed: Int, loss: LossPercent, repeats: RepeatPercent }
 
 pub port Observer {
   note(tick: i128, event: Event)
@@ -43,9 +33,8 @@ pub type Simulator {
   asked: Set<Int> = Set(),  // The receipts that there has been a request to withdraw.
   withdrawing: Set<Application> = Set(),  // The requests that the nodes have yet to confirm.
   ledger: Ledger = Ledger(),
-  faults: Faults,
+  network: Network,
   traces_packets: Bool,
-  rng: random.Rng,
   pub readonly now: i128 = 0,  // This is wide enough to add up any number of waits.
 }
   claim every report in @reports { @cluster.bears_out(report) }
@@ -120,9 +109,8 @@ pub fn Simulator.new(layout: Layout, faults: Faults, traces_packets: Bool = fals
   Simulator {
     cluster: Cluster(layout),
     lobby: Lobby(layout.unique),
-    faults,
+    network: Network(faults),
     traces_packets,
-    rng: random.new(faults.seed),
   }
 }
 
@@ -196,12 +184,7 @@ fn Simulator.is_settled(self) -> Bool {
 
 fn Simulator.tick(edit self) {
   @now += 1
-
-  // Going backward leaves the packets that are sent in this tick for the next one.
-  for position in reverse 0..@cluster.packets.size {
-    if @happens(arrival_percent) { @carry(position) }
-  }
-
+  @move_packets()
   if @now % ticks_between_reminders == 0 {
     for id in @cluster.busy_nodes() { @cluster.fire_timer(id) }
     undecided = @waiting.keys()
@@ -244,15 +227,22 @@ fn Simulator.admit(edit self, application: Application) {
   @submit(stamped)
 }
 
-fn Simulator.carry(edit self, position: Size) {
-  if @happens(@faults.loss) {
-    if @traces_packets { Observer.note(@now, :dropped(@cluster.packets[position])) }
-  } else {
-    @deliver(position)
-    if @happens(@faults.repeats) { return }
+fn Simulator.move_packets(edit self) {
+  // Going backward leaves the packets that are sent in this tick for the next one.
+  for position in reverse 0..@cluster.packets.size {
+    match @network.next_fate() {
+      :delayed => {}
+      :lost => {
+        if @traces_packets { Observer.note(@now, :dropped(@cluster.packets[position])) }
+        @cluster.discard(position)
+      }
+      :delivered => {
+        @deliver(position)
+        @cluster.discard(position)
+      }
+      :repeated => @deliver(position)
+    }
   }
-
-  @cluster.discard(position)
 }
 
 fn Simulator.deliver(edit self, position: Size) {
@@ -350,5 +340,3 @@ fn Simulator.finish_withdrawal(edit self, application: Application) {
   @ledger.free_keys(application, @cluster.layout.unique)
   @lobby.close_request(application)
 }
-
-fn Simulator.happens(edit self, percent: Int) -> Bool { @rng.below(100) < percent }

@@ -1,7 +1,8 @@
 import ./application { Index }
 import ./audit
 import ./layout { Layout, NodeId }
-import ./simulator { Faults, Observer }
+import ./network { Faults }
+import ./simulator { Observer }
 
 test "a busy day with crashes passes the audit" (seed: Int, unique_indexes: List<Index>) {
   layout = Layout { nodes_per_index: each(1, 3), unique: unique_indexes }
