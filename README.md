@@ -119,7 +119,7 @@ Each key has a series of *terms*, and the nodes give a unique key to just one ap
 
 A crashed node at once asks all the nodes of the neighboring indexes for its copies. From then on they ignore whatever it sent before the crash.
 
-src/node.stet and src/rebuild.stet have a node's rules, src/cluster.stet joins the nodes, and src/simulator.stet adds time and faults. It also plays the office, with src/ledger.stet for the terms and src/lobby.stet for those who wait.
+src/node.stet and src/rebuild.stet have a node's rules, src/cluster.stet joins the nodes, and src/simulator.stet adds time and the faults of src/network.stet. src/office.stet is the office, with src/ledger.stet for the terms and src/lobby.stet for those who wait.
 
 ## What's proved
 
@@ -151,7 +151,7 @@ A serving node's timer sends a reminder for each reserved, cleared or leaving co
 - One reminder and at most four deliveries release all that a rejected application still holds.
 - While an index is whole, one request to each neighbor rebuilds a household node. Once the household index is whole, the same rebuilds any other node.
 
-**The simulator** (src/simulator.stet, src/office.stet and src/workload.stet)
+**The simulator** (src/simulator.stet, src/office.stet, src/office_guarantees.stet and src/workload.stet)
 - A unique key has one holder at a time. Its next holder isn't accepted, and so can't be shown or announced, until the last one's withdrawal is in the office's list.
 - Once a withdrawal is in that list, its keys are free: an application that's marked with the present terms is never rejected because of the withdrawn one. Holding a newcomer back until then, and marking it, are only tested.
 - The office asks the nodes to withdraw only what it was asked to.

@@ -1,4 +1,4 @@
-// What a simulation reports, and the words for it.
+// What a simulation announces, and the words for it.
 import ./application { Application, Clash, Index }
 import ./layout { NodeId }
 import ./message { Message, Packet }
@@ -21,6 +21,10 @@ pub type Event =
   | shown(NodeId, is_serving: Bool, Copies)
   | delivered(Packet)
   | dropped(Packet)
+
+pub port Observer {
+  note(tick: i128, event: Event)
+}
 
 pub fn Event.describe(self) -> Text {
   match self {

@@ -3,11 +3,11 @@ import cli
 import io
 import ./application { Index }
 import ./audit
-import ./event { Event }
+import ./event { Event, Observer }
 import ./layout { Layout, NodeCount }
 import ./network { Faults, LossPercent, RepeatPercent }
 import ./script
-import ./simulator { Observer, PartitionLost, Simulator }
+import ./simulator { PartitionLost, Simulator }
 import ./workload { Workload }
 
 // Simulates a benefits office whose three indexes are also its three replicas.
@@ -66,7 +66,7 @@ fn run(options: Options) {
     simulator.settle()
   }
 
-  tally = audit.audit(simulator.cluster, simulator.reports) catch violation {
+  tally = audit.audit(simulator.cluster, simulator.office.reports) catch violation {
     panic("the audit found {violation}")
   }
 

@@ -1,141 +1,232 @@
-// How the verdicts that the office has heard relate to what the nodes hold.
-part of simulator
+// The benefits office. It sends applications and withdrawals to the case nodes, repeats them until
+// they're answered, and announces what it hears.
+//
+// An application waits in the lobby for any earlier withdrawal that will free one of its keys. Then
+// the ledger marks it with the present terms, and it's undecided until its verdict comes.
+//
+// A request to withdraw goes to the nodes once its application is accepted, and is ignored if
+// that's rejected. Four words say how far it has got:
+//
+//                 Kept by       From               Until
+//   asked         the office    it's made          for good
+//   open          the lobby     it's made          the nodes confirm it, or it's ignored
+//   unconfirmed   the office    it's sent          the nodes confirm it
+//   recalled      the proofs    it's sent          for good
+part office_guarantees
 
-pub spec fn Simulator.has_verdict_on(self, application: Application) -> Bool {
-  any report in @reports {
-    report is :decided(verdict) and verdict.application() == application
-  }
+import ./application { Application, Clash, Index, Report, Tenure, Verdict }
+import ./cluster {
+  Cluster, a_quiet_node_holds_exactly_the_accepted_records_that_belong_there,
+  a_rejected_application_is_never_visible, nothing_is_accepted_or_held_unless_it_was_handed_in,
+  nothing_is_withdrawn_unless_it_was_accepted_and_the_office_asked,
+  accepted_applications_share_no_unique_key_in_one_term,
 }
+import ./event { Event, Observer }
+import ./layout { NodeId }
+import ./ledger { Ledger }
+import ./lobby { Lobby }
 
-// It has gone to the nodes, with these terms.
-pub spec fn Simulator.has_sent(self, application: Application) -> Bool {
-  @waiting.has(application) or @has_verdict_on(application)
+pub type Office {
+  pub readonly reports: List<Report> = [],  // The list of all that it has announced, in order.
+  lobby: Lobby,
+  ledger: Ledger = Ledger(),
+  undecided: Set<Application> = Set(),
+  verdict_positions: Map<Int, Size> = Map(),  // Where each receipt's verdict is in the list.
+  pub readonly asked: Set<Int> = Set(),       // These are receipts.
+  unconfirmed: Set<Application> = Set(),
 }
-
-// It was handed in, whatever terms it has been given since.
-pub spec fn Simulator.has_applied(self, application: Application) -> Bool {
-  any other: Application {
-    other.has_same_form(application) and (@lobby.held.has(other) or @has_sent(other))
-  }
-}
-
-// The office has announced the withdrawal of an application with this key and term.
-spec fn Simulator.has_freed(self, index: Index, tenure: Tenure) -> Bool {
-  any report in @reports {
-    report is :withdrawn(leaver) and leaver.tenure(index) == tenure
-  }
-}
-
-// This is what the last line of a run says. A note isn't a record, so nothing lists or counts it.
-pub proof fn a_settled_run_holds_exactly_what_the_office_heard_was_accepted(
-  simulator: Simulator,
-  id: NodeId,
-  application: Application,
-) {
-  spec cluster = simulator.cluster
-  spec belongs = simulator.reports.has(:decided(:accepted(application)))
-    and cluster.layout.home(id.index, application) == id
-
-  require simulator.is_settled(), cluster.nodes.has(id)
-
-  claim simulator.has_applied(application) == any other: Application {
-    other.has_same_form(application) and simulator.has_verdict_on(other)
+  claim every receipt, position in @verdict_positions {
+    position < @reports.size
+      and @reports[position] is :decided(verdict)
+      and verdict.application().receipt == receipt
   }
 
-  claim cluster.nodes[id].stage(application)
-    == if not belongs {
-      none
-    } else if simulator.reports.has(:withdrawn(application)) {
-      :withdrawn
-    } else {
-      :filed
-    }
-
-  if cluster.is_withdrawn(application) {
-    nothing_is_withdrawn_unless_it_was_accepted_and_the_office_asked(cluster, application)
+  claim every application: Application {
+    if @has_sent(application) { @ledger.has_reached(application) }
   }
 
-  a_quiet_node_holds_exactly_the_accepted_records_that_belong_there(cluster, id, application)
+  claim every method except [withdraw] { identical(@asked, old @asked) }
 
-  // So whatever is accepted has a verdict, which can't be a rejection.
-  if not cluster.was_submitted(application) {
-    nothing_is_accepted_or_held_unless_it_was_handed_in(cluster, application)
-  }
-
-  prove every report in simulator.reports {
-    if report is :decided(:rejected(rejected, _)) { not cluster.is_accepted(rejected) }
-  } by {
-    if report is :decided(:rejected(rejected, clash)) {
-      a_rejected_application_is_never_visible(cluster, rejected, clash, :case, "")
+  // The office neither forgets an application nor makes one up.
+  claim every method {
+    every application: Application {
+      if (old self).has_sent(application) { @has_sent(application) }
     }
   }
-}
 
-// This holds at every moment, and only what's accepted is shown or announced. So neither happens to
-// a key's next holder before the last one's withdrawal is announced.
-pub proof fn a_unique_key_has_one_holder_at_a_time(
-  simulator: Simulator,
-  earlier: Application,
-  later: Application,
-  index: Index,
-) {
-  spec cluster = simulator.cluster
-
-  require cluster.is_accepted(earlier), cluster.is_accepted(later), earlier != later
-  require cluster.layout.unique.has(index), earlier.key(index) == later.key(index)
-  require earlier.term(index) <= later.term(index)
-
-  claim simulator.reports.has(:withdrawn(earlier))
-
-  accepted_applications_share_no_unique_key_in_one_term(cluster, earlier, later, index)
-
-  // The office sent the later one, so its term has begun.
-  if not cluster.was_submitted(later) {
-    nothing_is_accepted_or_held_unless_it_was_handed_in(cluster, later)
-  }
-
-  // So the earlier term has ended.
-  a_term_ends_just_when_its_holder_is_withdrawn(simulator, earlier, index)
-}
-
-proof fn a_term_ends_just_when_its_holder_is_withdrawn(
-  simulator: Simulator,
-  holder: Application,
-  index: Index,
-) {
-  spec cluster = simulator.cluster
-
-  require cluster.is_accepted(holder), cluster.layout.unique.has(index)
-
-  claim simulator.ledger.has_ended(index, holder.tenure(index))
-    == simulator.reports.has(:withdrawn(holder))
-
-  prove every report in simulator.reports {
-    if report is :withdrawn(leaver) and leaver.tenure(index) == holder.tenure(index) {
-      leaver == holder
-    }
-  } by {
-    if report is :withdrawn(leaver) and leaver != holder {
-      nothing_is_withdrawn_unless_it_was_accepted_and_the_office_asked(cluster, leaver)
-
-      // A term has only one holder.
-      accepted_applications_share_no_unique_key_in_one_term(cluster, holder, leaver, index)
+  claim every method except [apply, admit] {
+    every application: Application {
+      @has_applied(application) == (old self).has_applied(application)
     }
   }
+
+pub fn Office.new(unique: [Index]) -> Office { Office { lobby: Lobby(unique) } }
+
+pub fn Office.apply(edit self, application: Application, edit cluster: Cluster, now: i128) {
+  proved require @agrees_with(cluster)
+  claim @still_agrees_with(old cluster, cluster)
+  claim every other: Application {
+    @has_applied(other) == (other.has_same_form(application) or (old self).has_applied(other))
+  }
+
+  if not @lobby.hold(application) { @admit(application, edit cluster, now) }
 }
 
-// Whatever goes to the nodes after a withdrawal is announced can't be rejected because of it.
-pub proof fn a_withdrawal_frees_its_keys(
-  simulator: Simulator,
-  leaver: Application,
-  newcomer: Application,
-  index: Index,
-) {
-  require simulator.reports.has(:withdrawn(leaver))
-  claim not simulator.cluster.is_true(:rejected(simulator.ledger.stamp(newcomer), Clash {
-    index,
-    holder: leaver,
-  }))
+pub fn Office.withdraw(edit self, application: Application, edit cluster: Cluster, now: i128) {
+  proved require @agrees_with(cluster)
+  claim @still_agrees_with(old cluster, cluster)
+  claim every receipt: Int {
+    @asked.has(receipt) == (receipt == application.receipt or (old @asked).has(receipt))
+  }
 
-  prove simulator.has_freed(index, leaver.tenure(index))
+  if not @asked.add(application.receipt) {
+    Observer.note(now, :ignored(application.receipt, :asked_already))
+    return
+  }
+
+  @lobby.open_request(application)
+  position = @verdict_positions.get(application.receipt) else return
+  if @reports[position] is :decided(verdict) { @take_up_request(verdict, edit cluster, now) }
+}
+
+pub fn Office.has_decided(self, receipt: Int) -> Bool { @verdict_positions.has(receipt) }
+
+pub fn Office.is_idle(self) -> Bool {
+  @lobby.held.is_empty() and @undecided.is_empty() and @unconfirmed.is_empty()
+}
+
+// Sends again whatever hasn't been answered, since a node may have lost or ignored it.
+pub fn Office.repeat_requests(edit self, edit cluster: Cluster, now: i128) {
+  proved require @agrees_with(cluster)
+  claim @still_agrees_with(old cluster, cluster)
+
+  applications = @undecided.keys()
+  for application in applications {
+    // Without this, the proof needs a long search.
+    invariant every other in applications { @has_sent(other) }
+
+    @submit(application, edit cluster, now)
+  }
+
+  leavers = @unconfirmed.keys()
+  for leaver in leavers {
+    invariant every other in leavers { cluster.is_accepted(other) and @asked.has(other.receipt) }
+
+    @recall(leaver, edit cluster, now)
+  }
+}
+
+// Sends on those in the lobby who have no withdrawal left to wait for.
+pub fn Office.admit_those_ready(edit self, edit cluster: Cluster, now: i128) {
+  proved require @agrees_with(cluster)
+  claim @still_agrees_with(old cluster, cluster)
+
+  while @lobby.take_ready() is some(application) {
+    // Without this, the proof needs a long search.
+    invariant every other: Application { @has_applied(other) == (old self).has_applied(other) }
+    invariant every other: Application {
+      if (old self).has_sent(other) { @has_sent(other) }
+    }
+
+    @admit(application, edit cluster, now)
+  }
+}
+
+fn Office.admit(edit self, application: Application, edit cluster: Cluster, now: i128) {
+  proved require @agrees_with(cluster)
+  claim @still_agrees_with(old cluster, cluster)
+  claim every other: Application {
+    @has_applied(other) == (other.has_same_form(application) or (old self).has_applied(other))
+  }
+
+  stamped = @ledger.stamp(application)
+  @undecided.add(stamped)
+  @submit(stamped, edit cluster, now)
+}
+
+fn Office.submit(edit self, application: Application, edit cluster: Cluster, now: i128) {
+  proved require @agrees_with(cluster) and @has_sent(application)
+  claim @still_agrees_with(old cluster, cluster)
+
+  if cluster.submit(application) is some(report) { @hear(report, edit cluster, now) }
+}
+
+// A report can arrive more than once, and only the first is announced.
+pub fn Office.hear(edit self, report: Report, edit cluster: Cluster, now: i128) {
+  proved require @agrees_with(cluster) and cluster.bears_out(report)
+  claim @still_agrees_with(old cluster, cluster)
+
+  match report {
+    :decided(verdict) => @hear_verdict(verdict, edit cluster, now)
+    :withdrawn(leaver) => @finish_withdrawal(leaver, cluster, now)
+  }
+}
+
+fn Office.hear_verdict(edit self, verdict: Verdict, edit cluster: Cluster, now: i128) {
+  proved require @agrees_with(cluster) and cluster.is_true(verdict)
+  claim @still_agrees_with(old cluster, cluster)
+
+  // A holder is said to be withdrawn as soon as its withdrawal has been announced, and no sooner.
+  claim before Observer.note(_, event) {
+    if event is :rejected(_, clash, is_holder_withdrawn) {
+      is_holder_withdrawn == (old @reports).has(:withdrawn(clash.holder))
+    }
+  }
+
+  proof if verdict is :rejected(_, clash) {
+    a_term_ends_just_when_its_holder_is_withdrawn(self, cluster, clash.holder, clash.index)
+  }
+
+  application = verdict.application()
+  if not @undecided.swap_remove(application) { return }
+  @verdict_positions[application.receipt] = @reports.size
+  @reports.push(:decided(verdict))
+  Observer.note(now, @announcement(verdict))
+  if @asked.has(application.receipt) { @take_up_request(verdict, edit cluster, now) }
+}
+
+fn Office.announcement(self, verdict: Verdict) -> Event {
+  match verdict {
+    :accepted(application) => :accepted(application)
+    :rejected(application, clash) => {
+      // It can arrive after its holder's withdrawal, which ended the term that they clashed in.
+      is_holder_withdrawn = @ledger.has_ended(clash.index, clash.holder.tenure(clash.index))
+      :rejected(application, clash, is_holder_withdrawn)
+    }
+  }
+}
+
+// This is called once for each request to withdraw, when both it and the verdict are in.
+fn Office.take_up_request(edit self, verdict: Verdict, edit cluster: Cluster, now: i128) {
+  proved require @agrees_with(cluster) and cluster.is_true(verdict)
+  proved require @asked.has(verdict.application().receipt)
+  claim @still_agrees_with(old cluster, cluster)
+
+  match verdict {
+    :accepted(leaver) => @recall(leaver, edit cluster, now)
+    :rejected(application, _) => {
+      Observer.note(now, :ignored(application.receipt, :was_rejected))
+      @lobby.close_request(application)
+    }
+  }
+}
+
+fn Office.recall(edit self, leaver: Application, edit cluster: Cluster, now: i128) {
+  proved require @agrees_with(cluster)
+  proved require cluster.is_accepted(leaver) and @asked.has(leaver.receipt)
+  claim @still_agrees_with(old cluster, cluster)
+
+  @unconfirmed.add(leaver)
+  if cluster.withdraw(leaver) is some(:withdrawn(done)) { @finish_withdrawal(done, cluster, now) }
+}
+
+fn Office.finish_withdrawal(edit self, leaver: Application, cluster: Cluster, now: i128) {
+  proved require @agrees_with(cluster) and cluster.is_withdrawn(leaver)
+  claim @agrees_with(cluster)
+
+  if not @unconfirmed.swap_remove(leaver) { return }
+  @reports.push(:withdrawn(leaver))
+  Observer.note(now, :withdrew(leaver))
+  @ledger.free_keys(leaver, cluster.layout.unique)
+  @lobby.close_request(leaver)
 }

@@ -13,15 +13,15 @@ test "one of several applications that race for an appointment gets it" (faults:
   simulator.wait(5)
   simulator.crash(simulator.cluster.layout.owner(:appointment, "A0"))
   simulator.settle()
-  expect simulator.reports.size == 4
-  expect simulator.reports.count(report => report is :decided(:accepted(_))) == 1
+  expect simulator.office.reports.size == 4
+  expect simulator.office.reports.count(report => report is :decided(:accepted(_))) == 1
 }
 
 test "the longest waits pass at once when nothing is happening" {
   var simulator = new_simulator(Faults { seed: 1, loss: 10, repeats: 10 })
   simulator.apply(form(1, 1, 1, 1))
   for _ in 0..2 { simulator.wait(u64.max_value()) }
-  expect simulator.now == 2 * i128(u64.max_value()) and simulator.reports.size == 1
+  expect simulator.now == 2 * i128(u64.max_value()) and simulator.office.reports.size == 1
 }
 
 test "a run stops when a partition can't be rebuilt" (faults: Faults) {
@@ -314,5 +314,5 @@ test "a withdrawal finishes on any network, though its case node crashes" (fault
   simulator.withdraw(ada)
   simulator.crash(simulator.cluster.layout.home(:case, ada))
   simulator.settle()
-  expect simulator.reports == [:decided(:accepted(ada)), :withdrawn(ada)]
+  expect simulator.office.reports == [:decided(:accepted(ada)), :withdrawn(ada)]
 }

@@ -105,7 +105,8 @@ fn WithdrawalPlan.ask_for_those_due(edit self, receipt: Int, edit simulator: Sim
   }
 
   for late in @due.swap_remove(receipt) else [] {
-    while simulator.now < late.earliest or not simulator.has_decided(late.application.receipt) {
+    while simulator.now < late.earliest
+        or not simulator.office.has_decided(late.application.receipt) {
       simulator.wait(1)
     }
 

@@ -1,8 +1,8 @@
 import ./application { Index }
 import ./audit
+import ./event { Observer }
 import ./layout { Layout, NodeId }
 import ./network { Faults }
-import ./simulator { Observer }
 
 test "a busy day with crashes passes the audit" (seed: Int, unique_indexes: List<Index>) {
   layout = Layout { nodes_per_index: each(1, 3), unique: unique_indexes }
@@ -10,7 +10,7 @@ test "a busy day with crashes passes the audit" (seed: Int, unique_indexes: List
   Workload { applications: 60, crashes: 8 }.play(seed, edit simulator)
   simulator.settle()
 
-  tally = audit.audit(simulator.cluster, simulator.reports)
+  tally = audit.audit(simulator.cluster, simulator.office.reports)
   expect tally.accepted + tally.rejected == 60
   events = Observer.note.calls.map(call => call.args.event)
   expect events.count(event => event is :accepted(_) | :rejected(_, _, _) | :withdrew(_)) == 60
@@ -27,7 +27,7 @@ fn play_day(seed: Int, workload: Workload) -> Simulator {
 }
 
 test "a made-up day has clashes in every index, and applications that overtake each other" {
-  reports = play_day(1, Workload { applications: 300, crashes: 0 }).reports
+  reports = play_day(1, Workload { applications: 300, crashes: 0 }).office.reports
   for index in Index.all {
     expect reports.any(report => report is :decided(:rejected(_, clash)) and clash.index == index)
   }
@@ -67,8 +67,10 @@ test "a made-up crash sends its requests before any time passes" (seed: Int) {
 }
 
 test "each seed makes up a day of its own" {
-  days =
-    List.filled_by(10, seed => play_day(seed, Workload { applications: 40, crashes: 0 }).reports)
+  days = List.filled_by(
+    10,
+    seed => play_day(seed, Workload { applications: 40, crashes: 0 }).office.reports,
+  )
   for day in days { expect days.count(other => other == day) == 1 }
 }
 
@@ -82,7 +84,7 @@ test "a day asks to withdraw just so many different applications" (
   Workload { applications: 40, crashes: 6, withdrawals }.play(seed, edit simulator)
   simulator.settle()
 
-  tally = audit.audit(simulator.cluster, simulator.reports)
+  tally = audit.audit(simulator.cluster, simulator.office.reports)
   ignored = Observer.note.calls.count(call => call.args.event is :ignored(_, :was_rejected))
   expect tally.accepted + tally.rejected == 40 and tally.withdrawn + ignored == withdrawals
   expect not Observer.note.calls.any(call => call.args.event is :ignored(_, :asked_already))
@@ -100,7 +102,7 @@ test "some withdrawals follow their verdicts at once, some long after, and keys 
   }
 
   expect gaps.any(gap => gap < 15) and gaps.any(gap => gap > 70)
-  expect simulator.reports.any(
+  expect simulator.office.reports.any(
     report => report is :decided(:accepted(heir)) and heir.terms is not none
   )
 }
