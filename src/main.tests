@@ -120,49 +120,50 @@ test "--no-ticks leaves out each tick and the spaces around it, and nothing else
   })
 }
 
-fn run_on_one_reliable_chain(input: Str) -> CommandResult {
-  run_command("run --nodes 1 --loss 0 --repeats 0", input: input)
-}
+const run_one_reliable_chain: Str = "run --nodes 1 --loss 0 --repeats 0"
 
-// The output of a run that finishes, with these events and no rejection.
-fn finished(events: [Str], accepted: Int) -> CommandResult {
-  CommandResult {
-    stdout: "{events.join("\n")}\n{accepted} accepted and 0 rejected.\n"
-      + "Every partition holds exactly the accepted records that belong there.\n",
-  }
+// The run finishes, and prints just these lines before the last one.
+fn expect_printed(command: Str, script: [Str], lines: [Str], files: [(Str, Str)] = []) {
+  last = "Every partition holds exactly the accepted records that belong there."
+  with_tool(() => {
+    for (name, text) in files { scenarios.write_file(name, text) }
+    expect run_command(command, input: script.join("\n"))
+      == CommandResult { stdout: "{lines.join("\n")}\n{last}\n" }
+  })
 }
 
 test "crashes in all three indexes are survived if there's time to answer each" with scenarios {
-  input = "crash case/0\nwait 9\ncrash household/0\nwait 9\ncrash appointment/0\n"
-  events = [
+  script = ["crash case/0", "wait 9", "crash household/0", "wait 9", "crash appointment/0"]
+  expect_printed(run_one_reliable_chain, script, [
     "    0  crashed  case/0, losing 0 records",
     "    5  rebuilt  case/0 with 0 records",
     "    9  crashed  household/0, losing 0 records",
     "   15  rebuilt  household/0 with 0 records",
     "   18  crashed  appointment/0, losing 0 records",
     "   21  rebuilt  appointment/0 with 0 records",
-  ]
-
-  with_tool(() => {
-    expect run_on_one_reliable_chain(input) == finished(events, accepted: 0)
-  })
+    "0 accepted and 0 rejected.",
+  ])
 }
 
 test "another index answers for a crashed node until its records are back, a few ticks later"
     with scenarios {
-  input = "apply C1 H1 A1\nwait 100\ncrash appointment/0\n"
-    + "find appointment A1\nwait 10\nfind appointment A1\n"
-  events = [
+  script = [
+    "apply C1 H1 A1",
+    "wait 100",
+    "crash appointment/0",
+    "find appointment A1",
+    "wait 10",
+    "find appointment A1",
+  ]
+
+  expect_printed(run_one_reliable_chain, script, [
     "   14  accepted #1 (C1 H1 A1)",
     "  100  crashed  appointment/0, losing 1 record",
     "  100  lookup   appointment A1 via case: #1 (C1 H1 A1)",
     "  103  rebuilt  appointment/0 with 1 record",
     "  110  lookup   appointment A1: #1 (C1 H1 A1)",
-  ]
-
-  with_tool(() => {
-    expect run_on_one_reliable_chain(input) == finished(events, accepted: 1)
-  })
+    "1 accepted and 0 rejected.",
+  ])
 }
 
 test "a crash doesn't count a reservation as a record" with scenarios {
@@ -172,7 +173,7 @@ test "a crash doesn't count a reservation as a record" with scenarios {
 
     input = "apply C1 H1 A1\nwait 100\napply C2 H2 A2\napply C3 H3 A1\n"
       + "crash case/0\ncrash household/0\ncrash appointment/0\n"
-    expect run_on_one_reliable_chain(input) == CommandResult {
+    expect run_command(run_one_reliable_chain, input: input) == CommandResult {
       exit_code: 1,
       stdout: "   14  accepted #1 (C1 H1 A1)\n"
         + "  100  crashed  case/0, losing 1 record, and 2 in progress\n"
@@ -225,11 +226,12 @@ test "a script with a control character is refused whole" with scenarios {
 }
 
 test "a script may have tabs and CR LF" with scenarios {
-  input = "# morning\r\napply\tC1\tH1\tA1\r\nsettle\r\nfind case C1"
-  events = ["   14  accepted #1 (C1 H1 A1)", "   17  lookup   case C1: #1 (C1 H1 A1)"]
-  with_tool(() => {
-    expect run_command("run", input: input) == finished(events, accepted: 1)
-  })
+  script = ["# morning\r", "apply\tC1\tH1\tA1\r", "settle\r", "find case C1"]
+  expect_printed("run", script, [
+    "   14  accepted #1 (C1 H1 A1)",
+    "   17  lookup   case C1: #1 (C1 H1 A1)",
+    "1 accepted and 0 rejected.",
+  ])
 }
 
 const nodes_refusal = CommandResult {
@@ -253,12 +255,51 @@ type Action = apply(Choice, Choice, Choice) | crash(Index, node: u8) | wait(tick
 type Actions = List<Action> where it.size <= 30
 type FewNodes = Int where 1 <= it <= 5
 
-// The rest of each printed line that has this word after its tick.
+data WrittenScript {
+  lines: List<Text> = [],        // Each ends with its LF.
+  forms: List<List<Text>> = [],  // The three keys of each application.
+  victims: Set<Text> = Set(),    // The nodes that crash.
+}
+
+// If no index is spared, a run may stop for a lost partition. Short waits make that likelier.
+fn write_script(
+  actions: Actions,
+  nodes: FewNodes,
+  spared: Index?,
+  longest_wait: u8 = 31,
+) -> WrittenScript {
+  var script = WrittenScript {}
+  for action in actions {
+    match action {
+      :apply(case, household, appointment) => {
+        keys = [case, household, appointment].map(choice => few_keys[choice])
+        script.lines.push("apply {keys.join(" ")}\n")
+        script.forms.push(keys)
+      }
+      :crash(index, node) => if index != spared {
+        victim = "{index.name}/{Int(node) % nodes}"
+        script.lines.push("crash {victim}\n")
+        script.victims.add(victim)
+      }
+      :wait(ticks) => script.lines.push("wait {Int(ticks) % (Int(longest_wait) + 1)}\n")
+    }
+  }
+
+  script
+}
+
+fn find_every_key() -> Text {
+  Index.all.flat_map(index => few_keys.map(key => "find {index.name} {key}\n")).join("")
+}
+
+// The rest of each line that has this word after its tick. Only a tick has two spaces after it, so
+// the summary is never taken for an event.
 fn lines_of(output: Str, word: Str) -> List<Text> {
   output.lines()
-    .map(line => line.words().list())
-    .filter(words => words.get(1) == word)
-    .map(words => words[2..].join(" "))
+    .filter_map(line => line.trim_start().cut_text("  ").1)
+    .map(event => event.words().list())
+    .filter(words => words.first() == word)
+    .map(words => words[1..].join(" "))
 }
 
 fn listed(items: [Text]) -> Text {
@@ -271,7 +312,7 @@ fn check_printed_run(output: Str, forms: [List<Text>], unique_indexes: [Index]) 
   (acceptances, rejections) = (lines_of(output, "accepted"), lines_of(output, "rejected"))
   accepted = List.filled_by(forms.size, n => n).filter(n => acceptances.has(names[n]))
   expect output.contains("{accepted.size} accepted and {forms.size - accepted.size} rejected.\n")
-  expect acceptances.size == accepted.size + 1  // The summary has that word in the same place.
+  expect acceptances.size == accepted.size
   expect rejections.size == forms.size - accepted.size
 
   for n, keys in forms {
@@ -308,40 +349,15 @@ test "what a script prints keeps the spec's rules" (
   unique_indexes: List<Index>,
   seed: Int,
 ) with scenarios {
-  var lines = List<Text>(), forms = List<List<Text>>(), victims = Set<Text>()
-  for action in actions {
-    match action {
-      :apply(case, household, appointment) => {
-        keys = [case, household, appointment].map(choice => few_keys[choice])
-        lines.push("apply {keys.join(" ")}")
-        forms.push(keys)
-      }
-      :crash(index, node) => if index != spared {
-        victim = "{index.name}/{Int(node) % nodes}"
-        lines.push("crash {victim}")
-        victims.add(victim)
-      }
-      :wait(ticks) => lines.push("wait {ticks}")
-    }
-  }
-
-  lines.append(["settle", "show"])
-  lines.append(Index.all.flat_map(index => few_keys.map(key => "find {index.name} {key}")))
+  script = write_script(actions, nodes, spared, longest_wait: 255)
+  input = "{script.lines.join("")}settle\nshow\n{find_every_key()}"
   flags = unique_indexes.map(index => " --unique {index.name}").join("")
   with_tool(() => {
-    outcome = run_command("run --nodes {nodes} --seed {seed}{flags}", input: lines.join("\n"))
+    outcome = run_command("run --nodes {nodes} --seed {seed}{flags}", input: input)
     expect outcome.exit_code == 0
-    check_printed_run(outcome.stdout, forms, or_default(unique_indexes))
-    expect Set.of(lines_of(outcome.stdout, "rebuilt").map(line => "{line.cut(' ').0}")) == victims
-  })
-}
-
-// The script's run finishes, and prints these lines before the last one.
-fn expect_printed(options: Str, script: [Str], lines: [Str]) {
-  last = "Every partition holds exactly the accepted records that belong there."
-  with_tool(() => {
-    expect run_command("run --no-ticks {options}".trim(), input: script.join("\n"))
-      == CommandResult { stdout: "{lines.join("\n")}\n{last}\n" }
+    check_printed_run(outcome.stdout, script.forms, or_default(unique_indexes))
+    rebuilt = lines_of(outcome.stdout, "rebuilt").map(line => "{line.cut(' ').0}")
+    expect Set.of(rebuilt) == script.victims
   })
 }
 
@@ -355,7 +371,7 @@ test "a request waits for the verdict, and only the first one counts" with scena
     "show",
   ]
 
-  expect_printed("--nodes 1", script, [
+  expect_printed("run --no-ticks --nodes 1", script, [
     "ignored  withdraw #1: asked already",
     "accepted #1 (C1 H1 A1)",
     "withdrew #1 (C1 H1 A1)",
@@ -383,7 +399,7 @@ test "a request for a rejected application is ignored" with scenarios {
     "find appointment A1",
   ]
 
-  expect_printed("--nodes 1 --loss 50 --repeats 50", script, [
+  expect_printed("run --no-ticks --nodes 1 --loss 50 --repeats 50", script, [
     "accepted #1 (C1 H1 A1)",
     "rejected #2 (C2 H2 A1): appointment reference A1 belongs to #1",
     "ignored  withdraw #2: it was rejected",
@@ -413,7 +429,7 @@ test "a withdrawal survives crashes, and its record isn't rebuilt" with scenario
     "show",
   ]
 
-  expect_printed("--nodes 1 --loss 30", script, [
+  expect_printed("run --no-ticks --nodes 1 --loss 30", script, [
     "accepted #1 (C1 H1 A1)",
     "accepted #2 (C2 H2 A2)",
     "crashed  case/0, losing 2 records",
@@ -445,7 +461,7 @@ test "a script can't withdraw what it hasn't handed in yet" with scenarios {
 test "a copy that's leaving is listed, and counts as in progress" with scenarios {
   script = ["apply C1 H1 A1", "settle", "withdraw #1", "show", "crash case/0"]
   with_tool(() => {
-    output = run_on_one_reliable_chain(script.join("\n")).stdout
+    output = run_command(run_one_reliable_chain, input: script.join("\n")).stdout
     expect output.contains("node     case/0: #1 (C1 H1 A1) leaving\n")
     expect output.contains("crashed  case/0, losing 0 records, and 1 in progress\n")
     expect output.contains("withdrew #1 (C1 H1 A1)\n")
@@ -470,7 +486,7 @@ test "a withdrawal frees its keys, and leaves others under the same key alone" w
     "find appointment A1",
   ]
 
-  expect_printed("", script, [
+  expect_printed("run --no-ticks", script, [
     "accepted #1 (C1 H1 A1)",
     "accepted #2 (C2 H1 A2)",
     "withdrew #1 (C1 H1 A1)",
@@ -498,7 +514,7 @@ test "an appointment can be moved, and moved back, on a bad network" with scenar
     "find appointment A2",
   ]
 
-  expect_printed("--loss 60 --repeats 50 --seed 7", script, [
+  expect_printed("run --no-ticks --loss 60 --repeats 50 --seed 7", script, [
     "accepted #1 (C1 H1 A1)",
     "withdrew #1 (C1 H1 A1)",
     "accepted #2 (C1 H1 A2)",
@@ -524,7 +540,7 @@ test "a withdrawal frees whichever keys are declared unique" with scenarios {
     "find household H1",
   ]
 
-  expect_printed("--unique household", script, [
+  expect_printed("run --no-ticks --unique household", script, [
     "accepted #1 (C1 H1 A1)",
     "accepted #2 (C1 H2 A1)",
     "withdrew #1 (C1 H1 A1)",
@@ -540,7 +556,7 @@ test "a key passes down a line of applications that were all handed in at once" 
   script = [1, 2, 3].flat_map(n => ["apply C{n} H{n} A", "withdraw #{n}"])
   lines = [1, 2, 3].flat_map(n => ["accepted #{n} (C{n} H{n} A)", "withdrew #{n} (C{n} H{n} A)"])
   expect_printed(
-    "--seed {each(1..=5)} --loss {each(0, 70)} --repeats 50",
+    "run --no-ticks --seed {each(1..=5)} --loss {each(0, 70)} --repeats 50",
     script.map(line => line[..]),
     (lines + ["3 accepted (3 later withdrawn) and 0 rejected."]).map(line => line[..]),
   )
@@ -573,7 +589,7 @@ test "the case index answers for a household node, until that's rebuilt" with sc
     "find household H1",
   ]
 
-  expect_printed("", script, [
+  expect_printed("run --no-ticks", script, [
     "accepted #1 (C1 H1 A1)",
     "accepted #2 (C3 H1 A2)",
     "crashed  household/0, losing 2 records",
@@ -600,7 +616,7 @@ test "another index answers only for the keys of the node that's rebuilding" wit
     "find household H2",
   ]
 
-  expect_printed("--loss 60", script, [
+  expect_printed("run --no-ticks --loss 60", script, [
     "accepted #1 (C1 H1 A1)",
     "accepted #2 (C2 H2 A2)",
     "accepted #3 (C3 H3 A3)",
@@ -635,7 +651,7 @@ test "a key that another index answers for is still of its own kind, and is comp
     "find case X",
   ]
 
-  expect_printed("--nodes 1", script, [
+  expect_printed("run --no-ticks --nodes 1", script, [
     "accepted #1 (X Y Z)",
     "accepted #2 (Y Z X)",
     "accepted #3 (Z X Y)",
@@ -669,7 +685,7 @@ test "an answer from another index gathers its nodes' records, in order" with sc
     "find case C1",
   ]
 
-  expect_printed("--unique appointment", script, [
+  expect_printed("run --no-ticks --unique appointment", script, [
     "accepted #1 (C1 H3 A1)",
     "accepted #2 (C1 H2 A2)",
     "accepted #3 (C1 H1 A3)",
@@ -695,7 +711,7 @@ test "another index doesn't show what was withdrawn" with scenarios {
     "find appointment A2",
   ]
 
-  expect_printed("--nodes 1", script, [
+  expect_printed("run --no-ticks --nodes 1", script, [
     "accepted #1 (C1 H1 A1)",
     "withdrew #1 (C1 H1 A1)",
     "accepted #2 (C1 H1 A2)",
@@ -708,49 +724,34 @@ test "another index doesn't show what was withdrawn" with scenarios {
 }
 
 test "an answer from another index sends no packet, and takes no time" with scenarios {
-  input = "wait 7\ncrash case/0\nfind case C1\nwait 30\nfind case C1\n"
-  events = [
+  script = ["wait 7", "crash case/0", "find case C1", "wait 30", "find case C1"]
+  expect_printed("{run_one_reliable_chain} --trace", script, [
     "    7  crashed  case/0, losing 0 records",
     "    7  lookup   case C1 via household: nothing",
     "   11    case/0 -> household/0: ask for copies",
     "   12    household/0 -> case/0: answer with 0 records",
     "   12  rebuilt  case/0 with 0 records",
     "   37  lookup   case C1: nothing",
-  ]
-
-  with_tool(() => {
-    expect run_command("run --nodes 1 --loss 0 --repeats 0 --trace", input: input)
-      == finished(events, accepted: 0)
-  })
+    "0 accepted and 0 rejected.",
+  ])
 }
 
 test "with no index to answer, a lookup has to be asked again, and names none" with scenarios {
   input = "apply C1 H1 A1\nsettle\ncrash case/0\ncrash household/0\nfind case C1\n"
     + "crash appointment/0\nfind case C1"
   with_tool(() => {
-    expect lines_of(run_on_one_reliable_chain(input).stdout, "lookup")
+    expect lines_of(run_command(run_one_reliable_chain, input: input).stdout, "lookup")
       == ["case C1 via appointment: #1 (C1 H1 A1)", "case C1: not known yet, ask again"]
-  })
-}
-
-// Any node may crash here, so some runs stop for a lost partition.
-fn reckless_script(actions: Actions, nodes: FewNodes) -> List<Text> {
-  actions.map(action => match action {
-    :apply(case, household, appointment) =>
-      "apply {few_keys[case]} {few_keys[household]} {few_keys[appointment]}\n"
-    :crash(index, node) => "crash {index.name}/{Int(node) % nodes}\n"
-    :wait(ticks) => "wait {ticks % 32}\n"
   })
 }
 
 test "lookups change no other line of a run" (actions: Actions, nodes: FewNodes, seed: Int)
     with scenarios {
-  lines = reckless_script(actions, nodes)
-  finds = Index.all.flat_map(index => few_keys.map(key => "find {index.name} {key}\n")).join("")
+  lines = write_script(actions, nodes, spared: none).lines
   command = "run --nodes {nodes} --seed {seed} --trace"
   with_tool(() => {
     plain = run_command(command, input: lines.join(""))
-    curious = run_command(command, input: lines.join(finds))
+    curious = run_command(command, input: lines.join(find_every_key()))
     others = curious.stdout.lines().filter(line => not line.contains("  lookup   "))
     expect CommandResult { ..curious, stdout: others.map(line => "{line}\n").join("") } == plain
   })
@@ -767,7 +768,7 @@ test "a pasted no-break space is no part of a key, but a zero-width space is" wi
     "find appointment \u{202f}A1",
   ]
 
-  expect_printed("", script, [
+  expect_printed("run --no-ticks", script, [
     "accepted #1 (C1 H1 A1)",
     "rejected #2 (C2 H2 A1): appointment reference A1 belongs to #1",
     "accepted #3 (C3 H3 A1\u{200b})",
@@ -777,14 +778,19 @@ test "a pasted no-break space is no part of a key, but a zero-width space is" wi
 }
 
 test "any kind of space separates words, may indent a comment, and ends no line" with scenarios {
-  input = "\u{3000}# a note\u{2028}apply C9 H9 A9\n"
-    + "\u{a0}apply\u{a0}C1\u{2003}H1\u{2029}A1\nsettle\u{205f}\n"
-    + other_spaces.char_list().map(space => "find{space}case{space}C1{space}\n").join("")
-  lookups = List.filled(18, "lookup   case C1: #1 (C1 H1 A1)").join("\n")
-  with_tool(() => {
-    expect run_command("run --no-ticks", input: input)
-      == finished(["accepted #1 (C1 H1 A1)", lookups], accepted: 1)
-  })
+  finds = other_spaces.char_list().map(space => "find{space}case{space}C1{space}\n").join("")
+  script = [
+    "\u{3000}# a note\u{2028}apply C9 H9 A9",
+    "\u{a0}apply\u{a0}C1\u{2003}H1\u{2029}A1",
+    "settle\u{205f}",
+    finds,
+  ]
+
+  expect_printed("run --no-ticks", script, [
+    "accepted #1 (C1 H1 A1)",
+    List.filled(18, "lookup   case C1: #1 (C1 H1 A1)").join("\n"),
+    "1 accepted and 0 rejected.",
+  ])
 }
 
 test "a no-break space inside a key makes it two words" with scenarios {
@@ -798,7 +804,7 @@ test "a no-break space inside a key makes it two words" with scenarios {
 }
 
 test "a rejection says that its holder is withdrawn just if that line came first" with scenarios {
-  input = "apply C1 H1 A1\nsettle\napply C2 H2 A1\nwithdraw #1\n"
+  script = ["apply C1 H1 A1", "settle", "apply C2 H2 A1", "withdraw #1"]
   rejected = "rejected #2 (C2 H2 A1): appointment reference A1"
   (seed, lines) = each(
     (2, "   25  {rejected} belongs to #1\n   28  withdrew #1 (C1 H1 A1)"),
@@ -808,12 +814,11 @@ test "a rejection says that its holder is withdrawn just if that line came first
     ),
   )
 
-  stdout =
-    "   10  accepted #1 (C1 H1 A1)\n{lines}\n1 accepted (1 later withdrawn) and 1 rejected.\n"
-      + "Every partition holds exactly the accepted records that belong there.\n"
-  with_tool(() => {
-    expect run_command("run --seed {seed}", input: input) == CommandResult { stdout }
-  })
+  expect_printed("run --seed {seed}", script, [
+    "   10  accepted #1 (C1 H1 A1)",
+    lines,
+    "1 accepted (1 later withdrawn) and 1 rejected.",
+  ])
 }
 
 test "a rejection says that its holder is withdrawn, though the key has a new one" with scenarios {
@@ -827,7 +832,7 @@ test "a rejection says that its holder is withdrawn, though the key has a new on
     "apply C4 H4 A1",
   ]
 
-  expect_printed("", script, [
+  expect_printed("run --no-ticks", script, [
     "accepted #1 (C1 H1 A1)",
     "withdrew #1 (C1 H1 A1)",
     "accepted #3 (C3 H3 A1)",
@@ -888,7 +893,7 @@ test "a run that stops gives just the reason that its own lines bear out" (
   nodes: FewNodes,
   seed: Int,
 ) with scenarios {
-  input = reckless_script(actions, nodes).join("")
+  input = write_script(actions, nodes, spared: none).lines.join("")
   with_tool(() => {
     outcome = run_command("run --no-ticks --nodes {nodes} --seed {seed}", input: input)
     down = nodes_left_down(outcome.stdout)
@@ -918,7 +923,7 @@ test "a move gives up the old appointment, even if the new one is refused" with 
     "find appointment A2",
   ]
 
-  expect_printed("", script, [
+  expect_printed("run --no-ticks", script, [
     "accepted #1 (C1 H1 A1)",
     "accepted #2 (C2 H2 A2)",
     "withdrew #1 (C1 H1 A1)",
@@ -949,15 +954,10 @@ test "a file may begin with a byte order mark, and a rejection names the chain's
     "rejected #3 (C3 H1 A1): household code H1 belongs to #1",
     "accepted #4 (C3 H4 A4)",
     "2 accepted and 2 rejected.",
-    "Every partition holds exactly the accepted records that belong there.",
   ]
 
-  with_tool(() => {
-    scenarios.write_file("day.txt", "{script.join("\n")}\n")
-    expect run_command(
-      "run day.txt --no-ticks --unique appointment --unique household --unique case"
-    ) == CommandResult { stdout: "{lines.join("\n")}\n" }
-  })
+  command = "run day.txt --no-ticks --unique appointment --unique household --unique case"
+  expect_printed(command, [], lines, files: [("day.txt", "{script.join("\n")}\n")])
 }
 
 test "the one index that's whole answers for both of the others" with scenarios {
@@ -972,7 +972,7 @@ test "the one index that's whole answers for both of the others" with scenarios 
     "show",
   ]
 
-  expect_printed("--nodes 1", script, [
+  expect_printed("run --no-ticks --nodes 1", script, [
     "accepted #1 (C1 H1 A1)",
     "crashed  case/0, losing 1 record",
     "crashed  household/0, losing 1 record",
@@ -989,8 +989,16 @@ test "the one index that's whole answers for both of the others" with scenarios 
 }
 
 test "a node that has only a cleared copy says to ask again, just for that key" with scenarios {
-  input = "apply C1 H1 A1\nwait 14\nfind case C1\nfind household H1\nfind household H2\nshow\n"
-  events = [
+  script = [
+    "apply C1 H1 A1",
+    "wait 14",
+    "find case C1",
+    "find household H1",
+    "find household H2",
+    "show",
+  ]
+
+  expect_printed(run_one_reliable_chain, script, [
     "   14  accepted #1 (C1 H1 A1)",
     "   14  lookup   case C1: #1 (C1 H1 A1)",
     "   14  lookup   household H1: not known yet, ask again",
@@ -998,11 +1006,8 @@ test "a node that has only a cleared copy says to ask again, just for that key" 
     "   14  node     case/0: #1 (C1 H1 A1) filed",
     "   14  node     household/0: #1 (C1 H1 A1) cleared",
     "   14  node     appointment/0: #1 (C1 H1 A1) cleared",
-  ]
-
-  with_tool(() => {
-    expect run_on_one_reliable_chain(input) == finished(events, accepted: 1)
-  })
+    "1 accepted and 0 rejected.",
+  ])
 }
 
 test "while a withdrawal is under way, indexes may differ and no node lists the newcomer"
@@ -1017,7 +1022,7 @@ test "while a withdrawal is under way, indexes may differ and no node lists the 
     "show",
   ]
 
-  expect_printed("--nodes 1", script, [
+  expect_printed("run --no-ticks --nodes 1", script, [
     "accepted #1 (C1 H1 A1)",
     "lookup   case C1: nothing",
     "lookup   appointment A1: #1 (C1 H1 A1)",
@@ -1032,7 +1037,7 @@ test "while a withdrawal is under way, indexes may differ and no node lists the 
 
 test "--trace prints each hop of a withdrawal" with scenarios {
   script = ["apply C1 H1 A1", "settle", "wait 3", "withdraw #1"]
-  expect_printed("--trace --nodes 1 --loss 0 --repeats 0", script, [
+  expect_printed("run --no-ticks --trace --nodes 1 --loss 0 --repeats 0", script, [
     "case/0 -> household/0: reserve #1",
     "household/0 -> appointment/0: reserve #1",
     "appointment/0 -> household/0: clear #1",
@@ -1075,11 +1080,7 @@ test "a made-up day has withdrawals, a move and crashes, at the ticks that its s
     "  128  accepted #7 (C7 H7 A7)",
     "  183  withdrew #2 (C2 H2 A2)",
     "7 accepted (2 later withdrawn) and 1 rejected.",
-    "Every partition holds exactly the accepted records that belong there.",
   ]
 
-  with_tool(() => {
-    expect run_command("random --applications 8 --withdrawals 3 --crashes 2 --seed 2")
-      == CommandResult { stdout: "{lines.join("\n")}\n" }
-  })
+  expect_printed("random --applications 8 --withdrawals 3 --crashes 2 --seed 2", [], lines)
 }
