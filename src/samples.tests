@@ -9,22 +9,3 @@ pub fn form(receipt: Int, case: Int, household: Int, appointment: Int) -> Applic
 // Each of these counts as an ordinary space in a script.
 pub const other_spaces: Str = "\u{a0}\u{1680}\u{2000}\u{2001}\u{2002}\u{2003}\u{2004}\u{2005}"
   + "\u{2006}\u{2007}\u{2008}\u{2009}\u{200a}\u{2028}\u{2029}\u{202f}\u{205f}\u{3000}"
-
-// Judges each rejection's words by the lines before it. These lines have no ticks.
-pub fn check_holders_named(lines: [Text]) {
-  var withdrawn = Set<Text>()
-  for line in lines {
-    words = line.words().list()
-    if words is ["withdrew", number, ..] { withdrawn.add(number) }
-    if words is not ["rejected", ..] { continue }
-
-    holder = (words.last_where(word => word.starts_with("#")) else "").trim_suffix(",")
-    expect line.ends_with(
-      if withdrawn.has(holder) {
-        " belonged to {holder}, which has been withdrawn"
-      } else {
-        " belongs to {holder}"
-      }
-    )
-  }
-}

@@ -1,6 +1,7 @@
 import ./application { Clash }
 import ./message { Packet }
-import ./samples { check_holders_named, form }
+import ./runs/printed { check_holders_named }
+import ./samples { form }
 
 fn new_simulator(faults: Faults) -> Simulator {
   Simulator(Layout { nodes_per_index: 2, unique: [:case, :appointment] }, faults)
