@@ -8,10 +8,21 @@ const case_node = NodeId { index: :case, number: 0 }
 
 fn accepted(application: Application) -> Report { :decided(:accepted(application)) }
 
+// Each of these tests has one packet on its way at a time, and delivering it may send the next.
+fn deliver_next(edit cluster: Cluster) -> Report? {
+  report = cluster.deliver(0)
+  cluster.discard(0)
+  report
+}
+
+fn deliver_all(edit cluster: Cluster) {
+  while not cluster.packets.is_empty() { _ = deliver_next(edit cluster) }
+}
+
 fn cluster_with_ada() -> Cluster {
   var cluster = Cluster(Layout { nodes_per_index: 1, unique: [:case] })
   _ = cluster.submit(ada)
-  for position in 0..6 { _ = cluster.deliver(position) }
+  deliver_all(edit cluster)
   cluster
 }
 
@@ -60,9 +71,10 @@ test "a copy that's lost or not yet filed is found in every index" {
   wiped.crash(id)
   expect audit(wiped, [accepted(ada)]) fails :wrong_contents(id)
 
+  // At the verdict, only the case node has filed it.
   var unpublished = Cluster(wiped.layout)
-  _ = unpublished.submit(ada)
-  for position in 0..4 { _ = unpublished.deliver(position) }
+  var report = unpublished.submit(ada)
+  while report is none { report = deliver_next(edit unpublished) }
   expect audit(unpublished, [accepted(ada)]) fails :wrong_contents(NodeId {
     index: :household,
     number: 0,
@@ -74,7 +86,7 @@ test "a withdrawn record is counted, and mustn't be held" {
   reports: List<Report> = [accepted(ada), :withdrawn(ada)]
   expect audit(cluster, reports) fails :wrong_contents(case_node)
   _ = cluster.withdraw(ada)
-  for position in 6..10 { _ = cluster.deliver(position) }
+  deliver_all(edit cluster)
   expect audit(cluster, reports) == Tally { accepted: 1, rejected: 0, withdrawn: 1 }
   expect audit(cluster, [accepted(ada)]) fails :wrong_contents(case_node)
 }

@@ -1,6 +1,5 @@
-import ./samples { form }
+import ./samples { Choice, form }
 
-type Choice = Int where 0 <= it <= 2
 type Action = enter(Choice, Choice, Choice) | open(pick: u8) | close(pick: u8)
 
 // The model gives each application a list of the requests that it's waiting for.

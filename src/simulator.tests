@@ -1,7 +1,7 @@
 import ./application { Clash }
 import ./message { Packet }
 import ./runs/printed { check_holders_named }
-import ./samples { form }
+import ./samples { Choice, form }
 
 fn new_simulator(faults: Faults) -> Simulator {
   Simulator(Layout { nodes_per_index: 2, unique: [:case, :appointment] }, faults)
@@ -182,7 +182,6 @@ test "each seed gives the network faults of its own" {
   expect Set.of(first_arrivals().chunks(20).map(order => copy order)).size == 10
 }
 
-type Choice = Int where 0 <= it <= 2
 type Action = apply(Choice, Choice, Choice) | withdraw(pick: u8) | crash(Index, Choice) | wait(u8)
 type Actions = List<Action> where it.size <= 40
 

@@ -1,10 +1,10 @@
 // Helpers that write a script from generated actions.
 import ../application { Index }
+import ../samples { Choice }
 
 // Keys are compared exactly, so two of these differ only in their case.
 pub const few_keys: List<Text> = ["k", "K", "k#"]
 
-pub type Choice = Int where 0 <= it <= 2
 pub type Action = apply(Choice, Choice, Choice) | crash(Index, node: u8) | wait(ticks: u8)
 pub type Actions = List<Action> where it.size <= 30
 pub type FewNodes = Int where 1 <= it <= 5
