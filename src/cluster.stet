@@ -6,7 +6,6 @@ import ./application { Application, Clash, Index, Report, Tenure, Verdict }
 import ./layout { Layout, NodeId }
 import ./message { Packet }
 import ./node { Node }
-import ./partition { Lookup }
 import ./roster { Roster }
 import ./safety
 
@@ -286,8 +285,15 @@ fn Cluster.all_serve(self, index: Index) -> Bool {
   @down[Int(index)].is_empty()
 }
 
+pub type Lookup =
+  // `via` is the index that answered, if not the key's own.
+  | found(List<Application>, via: Index?)
+  | in_doubt  // Nobody can be sure yet, so the caller has to ask again later.
+
 // While the key's own node is rebuilding, the first of the other indexes that can answer does.
 pub fn Cluster.look_up(self, index: Index, key: Str) -> Lookup {
+  spec owner = @layout.owner(index, key)
+
   // An answer has exactly the accepted applications with this key, but may leave out one that the
   // office has asked to withdraw.
   claim if result is :found(shown, _) {
@@ -304,11 +310,15 @@ pub fn Cluster.look_up(self, index: Index, key: Str) -> Lookup {
   }
 
   // A node that's serving answers for itself, even if it's in doubt.
-  spec own = @layout.owner(index, key)
-  claim if @is_serving(own) { result == @nodes[own].partition.look_up(key) }
+  claim if @is_serving(owner) {
+    match @nodes[owner].partition.look_up(index, key) {
+      some(shown) => result == :found(shown, via: none)
+      none => result is :in_doubt
+    }
+  }
 
   // Otherwise it's answered by the first index that can, and is in doubt only if none can.
-  claim if not @is_serving(own) {
+  claim if not @is_serving(owner) {
     match result {
       :found(_, none) => false
       :found(_, some(via)) => via != index and @can_answer(via, index, key) and every other: Index {
@@ -319,17 +329,20 @@ pub fn Cluster.look_up(self, index: Index, key: Str) -> Lookup {
   }
 
   // So no clerk waits for a rebuild while the case index is whole.
-  claim if not @is_serving(own) and @is_whole(:case) { result is :found(_, _) }
+  claim if not @is_serving(owner) and @is_whole(:case) { result is :found(_, _) }
 
-  owner = @layout.owner(index, key)
   proof safety.what_is_filed_is_accepted(@state(), @packets, owner)
   proof if @nodes[owner].is_serving() {
     safety.what_is_accepted_is_held(@state(), @packets, owner)
     safety.what_is_withdrawn_is_noted(@state(), @packets, owner)
   }
 
-  node = @nodes[owner]
-  if node.is_serving() { return node.look_up(key) }
+  node = @nodes[@layout.owner(index, key)]
+  if node.is_serving() {
+    shown = node.partition.look_up(index, key) else return :in_doubt
+    return :found(shown, via: none)
+  }
+
   for via in Index.all {
     if via != index and @search(via, index, key) is some(shown) { return :found(shown, via) }
   }
@@ -370,7 +383,7 @@ fn Cluster.search(self, via: Index, index: Index, key: Str) -> List<Application>
           and any done in ids[..at] { @nodes[done].stage(application) == :filed })
     }
 
-    found.append(try @nodes[id].partition.search(index, key))
+    found.append(try @nodes[id].partition.look_up(index, key))
   }
 
   prove every application: Application {

@@ -98,7 +98,11 @@ fn Trial.check_rules(edit self) {
 fn Cluster.check_who_answered(self, index: Index, key: Str, lookup: Lookup) {
   owner = @nodes[@layout.owner(index, key)]
   if owner.is_serving() {
-    expect lookup == owner.partition.look_up(key)
+    match owner.partition.look_up(index, key) {
+      some(shown) => expect lookup == :found(shown, via: none)
+      none => expect lookup == :in_doubt
+    }
+
     return
   }
 

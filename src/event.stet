@@ -1,8 +1,9 @@
 // What a simulation announces, and the words for it.
 import ./application { Application, Clash, Index }
+import ./cluster { Lookup }
 import ./layout { NodeId }
 import ./message { Message, Packet }
-import ./partition { Copies, Lookup }
+import ./partition { Copies }
 
 // Why a request to withdraw comes to nothing.
 pub table Excuse | text: Str {

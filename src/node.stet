@@ -4,7 +4,7 @@ part node_spec, node_duties, rebuild
 import ./application { Application, Clash, Index, Report }
 import ./layout { Layout, NodeId }
 import ./message { Message, Packet, Step }
-import ./partition { Copies, Lookup, Partition, Stage, further, was_filed }
+import ./partition { Copies, Partition, Stage, further, was_filed }
 import ./roster { Roster }
 
 pub type Node {
@@ -40,10 +40,6 @@ pub fn Node.is_busy(self) -> Bool {
     })
 
   not @is_serving() or not @partition.unsettled.is_empty()
-}
-
-pub fn Node.look_up(self, key: Str) -> Lookup {
-  if @is_serving() { @partition.look_up(key) } else { :in_doubt }
 }
 
 // The office hands an application to its case node, as often as it takes to get a verdict.

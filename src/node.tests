@@ -78,7 +78,7 @@ test "a key that isn't declared unique can be shared" {
   (ada, ben) = (form(1, 1, 1, 1), form(2, 2, 1, 2))
   expect decide(edit chain, ada) == :decided(:accepted(ada))
   expect decide(edit chain, ben) == :decided(:accepted(ben))
-  expect chain[1].look_up("H1") == :found([ada, ben], via: none)
+  expect chain[1].partition.look_up(:household, "H1") == [ada, ben]
 }
 
 test "nobody is rejected over a reservation that's later released" {

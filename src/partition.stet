@@ -11,11 +11,6 @@ pub type Stage =
 
 pub type Copies = Map<Application, Stage>
 
-pub type Lookup =
-  // `via` is the index that answered, if not the key's own.
-  | found(List<Application>, via: Index?)
-  | in_doubt  // Nobody can be sure yet, so the caller has to ask again later.
-
 pub type Partition {
   pub readonly index: Index,
   by_key: Map<Text, Copies> = Map(),
@@ -127,43 +122,9 @@ pub fn Partition.holder(self, tenure: Tenure) -> Application? {
   none
 }
 
-fn Partition.filed_under(self, key: Str) -> List<Application> {
-  claim every application: Application {
-    result.has(application) == (application.key(@index) == key and @stage(application) == :filed)
-  }
-
-  copies = @by_key.get(key) else return []
-  copies.filter((_, stage) => stage is :filed).keys()
-}
-
-// A cleared application can be neither shown nor left out, since it may be accepted already.
-pub fn Partition.look_up(self, key: Str) -> Lookup {
-  claim if result is :in_doubt {
-    any application: Application {
-      application.key(@index) == key and @stage(application) == :cleared
-    }
-  }
-
-  claim if result is :found(shown, via) {
-    via is none and every application: Application {
-      if application.key(@index) == key {
-        @stage(application) != :cleared
-          and shown.has(application) == (@stage(application) == :filed)
-      } else {
-        not shown.has(application)
-      }
-    }
-  }
-
-  if @by_key.get(key) is some(copies) and copies.any((_, stage) => stage is :cleared) {
-    return :in_doubt
-  }
-
-  :found(@filed_under(key), via: none)
-}
-
-// Like `look_up`, but for another index's key, so it has to read every copy. It's none if in doubt.
-pub fn Partition.search(self, index: Index, key: Str) -> List<Application>? {
+// The records with this key, or none if that's in doubt. For a key of its own index, it reads only
+// what it has under the key. For another index's, it has to read every copy.
+pub fn Partition.look_up(self, index: Index, key: Str) -> List<Application>? {
   claim (result is none) == @doubts(index, key)
   claim if result is some(shown) {
     every application: Application {
@@ -171,7 +132,12 @@ pub fn Partition.search(self, index: Index, key: Str) -> List<Application>? {
     }
   }
 
-  copies = @copies_where((application, _) => application.key(index) == key)
+  if index == @index { return records_among(@by_key.get(key) else return []) }
+  records_among(@copies_where((application, _) => application.key(index) == key))
+}
+
+// A cleared application can be neither shown nor left out, since it may be accepted already.
+fn records_among(copies: Copies) -> List<Application>? {
   if copies.any((_, stage) => stage is :cleared) { return none }
   copies.filter((_, stage) => stage is :filed).keys()
 }

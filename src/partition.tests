@@ -4,13 +4,12 @@ test "an application is hidden, then in doubt, and then visible" {
   var partition = Partition(:household)
   ada = form(1, 1, 1, 1)
   partition.advance(ada, :reserved)
-  expect partition.is_taken(ada.tenure(:household))
-    and partition.look_up("H1") == :found([], via: none)
+  expect partition.is_taken(ada.tenure(:household)) and partition.look_up(:household, "H1") == []
   partition.advance(ada, :cleared)
-  expect partition.look_up("H1") == :in_doubt and partition.unsettled.keys() == [ada]
+  expect partition.look_up(:household, "H1") is none and partition.unsettled.keys() == [ada]
   partition.advance(ada, :filed)
-  expect partition.look_up("H1") == :found([ada], via: none) and partition.unsettled.is_empty()
-  expect partition.look_up("C1") == :found([], via: none)
+  expect partition.look_up(:household, "H1") == [ada] and partition.unsettled.is_empty()
+  expect partition.look_up(:household, "C1") == []
 }
 
 test "old news doesn't move a stage back" {
@@ -39,16 +38,16 @@ test "a copy that's leaving is hidden, and then only a note is left, which no ne
   for application in [ada, ben] { partition.advance(application, :filed) }
   partition.advance(ada, :leaving)
   partition.advance(ada, each(Stage.reserved, Stage.cleared, Stage.filed))
-  expect partition.look_up("H1") == :found([ben], via: none) and partition.unsettled.keys() == [ada]
+  expect partition.look_up(:household, "H1") == [ben] and partition.unsettled.keys() == [ada]
   expect partition.copies()[ada] == :leaving
 
   partition.advance(ada, :withdrawn)
   partition.advance(ada, each(Stage.all))
   expect partition.stage(ada) == :withdrawn and partition.unsettled.is_empty()
-  expect partition.look_up("H1") == :found([ben], via: none) and partition.copies().keys() == [ben]
+  expect partition.look_up(:household, "H1") == [ben] and partition.copies().keys() == [ben]
 }
 
-test "a search by another index's key shows what's filed, and doubts what's cleared" {
+test "a lookup by another index's key shows what's filed, and doubts what's cleared" {
   var partition = Partition(:appointment)
   (ada, ben, cy) = (form(1, 1, 1, 1), form(2, 2, 1, 2), form(3, 3, 2, 3))
   for application in [ada, cy] { partition.advance(application, :filed) }
@@ -60,7 +59,7 @@ test "a search by another index's key shows what's filed, and doubts what's clea
     :reserved | :leaving | :withdrawn => [ada]
   }
 
-  expect partition.search(:household, "H1") == expected
-  expect partition.search(:household, "H2") == [cy]
-  expect partition.search(:case, "H1") == [] and partition.search(:case, "A1") == []
+  expect partition.look_up(:household, "H1") == expected
+  expect partition.look_up(:household, "H2") == [cy]
+  expect partition.look_up(:case, "H1") == [] and partition.look_up(:case, "A1") == []
 }
