@@ -254,7 +254,8 @@ pub fn Cluster.crash(edit self, id: NodeId) {
   @roster.record(id, @roster.life(id) + 1)
   @nodes[id] = Node.replacement(id, @layout, @roster)
   track(edit @busy, edit @down, @nodes[id])
-  proof safety.replacing_is_safe(was, @state(), @packets, id)
+  proof safety.replacing_a_node_is_a_crash(was, @state(), id)
+  proof safety.crashing_is_safe(was, @state(), @packets, id)
 }
 
 fn track(edit busy: Set<NodeId>, edit down: [Set<NodeId>; 3], node: Node) {

@@ -8,15 +8,24 @@
 //
 // It also says that every application in a node or a packet came from the office, that a node
 // gives up on an index only while that index isn't whole, and that a withdrawal is never forgotten.
-// The last two parts use it to show what the arrival of a packet gets done.
-part safety/state, safety/sending, safety/crashing, safety/following, safety/restoring
-part safety/gaps
-part safety/notes
-part safety/submitting
-part safety/events
-part safety/consequences
-part safety/headway
-part safety/answering
+//
+// The parts, in the order to read them:
+//   state          The words in which the proofs describe a cluster, and a change to it.
+//   gaps, notes    The invariant's clauses on lost copies and on withdrawals, and what keeps them.
+// That each kind of change keeps the invariant:
+//   sending        Packets are sent, lost or reordered.
+//   following      A node follows a step of a chain, or ignores a packet.
+//   crashing       A node loses everything.
+//   restoring      A rebuilding node takes in a neighbor's answer.
+//   requesting     The office hands in an application, or asks to withdraw one.
+// What src/cluster.stet and its parts use:
+//   events         Each of a cluster's methods makes only those kinds of change.
+//   consequences   What the invariant means for applicants.
+//   headway        A packet that arrives brings an application nearer to its verdict.
+//   answering      A packet that arrives brings a rebuild nearer to its end.
+part safety/state, safety/gaps, safety/notes
+part safety/sending, safety/following, safety/crashing, safety/restoring, safety/requesting
+part safety/events, safety/consequences, safety/headway, safety/answering
 
 import ./application { Application, Clash, Index, Report }
 import ./layout { Layout, NodeId }

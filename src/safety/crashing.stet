@@ -1,7 +1,7 @@
 // A crash keeps the invariant.
 part of safety
 
-spec fn is_crash(was: State, now: State, victim: NodeId) -> Bool {
+pub spec fn is_crash(was: State, now: State, victim: NodeId) -> Bool {
   now.layout == was.layout
     and identical(now.submitted, was.submitted)
     and identical(now.recalled, was.recalled)
@@ -30,9 +30,9 @@ spec fn is_crash(was: State, now: State, victim: NodeId) -> Bool {
     })
 }
 
-proof fn crash_is_safe(was: State, now: State, packets: [Packet], victim: NodeId) {
+pub proof fn crashing_is_safe(was: State, now: State, packets: [Packet], victim: NodeId) {
   require is_safe(was, packets), is_crash(was, now, victim)
-  claim is_safe(now, packets)
+  claim is_safe(now, packets) and keeps_acceptances_and_withdrawals(was, now)
 
   prove is_fenced(now)
   prove every packet in packets {

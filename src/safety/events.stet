@@ -17,8 +17,9 @@ pub proof fn starting_is_safe(state: State) {
   prove has_lasting_notes(state, [])
 }
 
-pub proof fn replacing_is_safe(was: State, now: State, packets: [Packet], victim: NodeId) {
-  require is_safe(was, packets), was.has_every_node(), now.has_every_node()
+// This only puts what the cluster does into the words that `crashing_is_safe` needs.
+pub proof fn replacing_a_node_is_a_crash(was: State, now: State, victim: NodeId) {
+  require was.has_every_node(), now.has_every_node()
   require now.layout == was.layout, identical(now.submitted, was.submitted), was.layout.has(victim)
   require identical(now.recalled, was.recalled)
   require every id: NodeId {
@@ -31,7 +32,7 @@ pub proof fn replacing_is_safe(was: State, now: State, packets: [Packet], victim
 
   require identical(now.crashed, was.crashed + [was.nodes[victim]])
   require now.nodes[victim].is_replacement(now.roster)
-  claim is_safe(now, packets) and keeps_acceptances(was, now)
+  claim is_crash(was, now, victim)
 
   prove every id: NodeId, application: Application {
     now.stage(id, application) == if id == victim { none } else { was.stage(id, application) }
@@ -41,8 +42,6 @@ pub proof fn replacing_is_safe(was: State, now: State, packets: [Packet], victim
     index: if victim.index is :household { :case } else { :household },
     number: 0,
   })
-
-  crash_is_safe(was, now, packets, victim)
 }
 
 pub proof fn discarding_is_safe(state: State, packets: [Packet], position: Int, later: [Packet]) {
@@ -86,7 +85,7 @@ pub spec fn is_safe_reaction(
   reaction: Reaction,
 ) -> Bool {
   is_safe(now, packets)
-    and keeps_acceptances(was, now)
+    and keeps_acceptances_and_withdrawals(was, now)
     and (if reaction.packet is some(packet) { is_safe(now, packets + [packet]) })
     and if reaction.report is some(report) { now.bears_out(report) }
 }
@@ -178,9 +177,9 @@ proof fn stepping_is_safe(
       notes_stay(was, now, packets)
     }
 
-    promoting_is_safe(was, now, packets, id.index, subject)
+    publishing_or_withdrawing_is_safe(was, now, packets, id.index, subject)
   } else if position is some(at) {
-    settling_is_safe(was, now, packets, at, id.index, subject, step)
+    clearing_or_rejecting_is_safe(was, now, packets, at, id.index, subject, step)
   }
 
   reacting_is_safe(now, packets, id, subject, step, reaction)

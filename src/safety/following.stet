@@ -11,7 +11,7 @@ spec fn is_ignoring(was: State, now: State) -> Bool {
 
 proof fn ignoring_is_safe(was: State, now: State, packets: [Packet]) {
   require is_safe(was, packets), is_ignoring(was, now)
-  claim is_safe(now, packets) and keeps_acceptances(was, now)
+  claim is_safe(now, packets) and keeps_acceptances_and_withdrawals(was, now)
 
   gaps_stay_real(was, now)
   notes_stay(was, now, packets)
@@ -85,7 +85,7 @@ proof fn reserving_is_safe(
     }
   }
 
-  claim is_safe(now, packets) and keeps_acceptances(was, now)
+  claim is_safe(now, packets) and keeps_acceptances_and_withdrawals(was, now)
 
   gaps_stay_real(was, now)
   notes_stay(was, now, packets)
@@ -137,7 +137,7 @@ proof fn reserving_is_safe(
   }
 }
 
-proof fn settling_is_safe(
+proof fn clearing_or_rejecting_is_safe(
   was: State,
   now: State,
   packets: [Packet],
@@ -150,14 +150,14 @@ proof fn settling_is_safe(
   require 0 <= position < packets.size, brings(was, packets[position], here, subject, step)
   require step is :clear | :reject(_),
     is_move(here, step, was.stage_at(here, subject), now.stage_at(here, subject))
-  claim is_safe(now, packets) and keeps_acceptances(was, now)
+  claim is_safe(now, packets) and keeps_acceptances_and_withdrawals(was, now)
 
   prove is_honest(was, packets[position])
 
   gaps_stay_real(was, now)
   notes_stay(was, now, packets)
   prove is_fenced(now)
-  prove keeps_acceptances(was, now)
+  prove keeps_acceptances_and_withdrawals(was, now)
   prove every application: Application {
     if now.is_accepted(application) {
       was.is_accepted(application) or (application == subject and here is :case and step is :clear)
@@ -202,8 +202,9 @@ proof fn settling_is_safe(
   prove has_no_rivals(now, packets)
 }
 
-// The node has a firm copy of an accepted application already, so nothing new relies on its keys.
-proof fn promoting_is_safe(
+// This covers `publish`, `withdraw` and `confirm`. The node has a firm copy of an accepted
+// application already, so nothing new relies on its keys.
+proof fn publishing_or_withdrawing_is_safe(
   was: State,
   now: State,
   packets: [Packet],
@@ -218,7 +219,7 @@ proof fn promoting_is_safe(
   require if here is :appointment { stage != :leaving }
   require if was.stage_at(here, subject) == :withdrawn { stage == :withdrawn }
 
-  claim is_safe(now, packets) and keeps_acceptances(was, now)
+  claim is_safe(now, packets) and keeps_acceptances_and_withdrawals(was, now)
 
   gaps_stay_real(was, now)
   prove is_fenced(now)

@@ -31,7 +31,7 @@ proof fn restoring_is_safe(
   require is_safe(was, packets), 0 <= position < packets.size, is_live(was, packets[position])
   require packets[position].message is :answer(_, brought) and identical(brought, answer)
   require is_restoring(was, now, packets[position].from, packets[position].to, answer)
-  claim is_safe(now, packets) and keeps_acceptances(was, now)
+  claim is_safe(now, packets) and keeps_acceptances_and_withdrawals(was, now)
 
   unfold is_safe(was, packets)
   arrived = packets[position]
@@ -48,7 +48,7 @@ proof fn restoring_is_safe(
         or (arrived.to.index is :case and is_firm(stage_in(answer, application))))
   }
 
-  prove keeps_acceptances(was, now)
+  prove keeps_acceptances_and_withdrawals(was, now)
   prove every packet in packets {
     if is_live(now, packet) { is_live(was, packet) }
   }

@@ -125,14 +125,14 @@ pub spec fn changes_only(was: State, now: State, id: NodeId) -> Bool {
     }
 }
 
-pub spec fn keeps_acceptances(was: State, now: State) -> Bool {
+pub spec fn keeps_acceptances_and_withdrawals(was: State, now: State) -> Bool {
   every application: Application {
     (if was.is_accepted(application) { now.is_accepted(application) })
       and if was.is_withdrawn(application) { now.is_withdrawn(application) }
   }
 }
 
-spec fn keeps_submissions(was: State, now: State) -> Bool {
+spec fn keeps_submissions_and_recalls(was: State, now: State) -> Bool {
   every application: Application {
     (if was.was_submitted(application) { now.was_submitted(application) })
       and if was.was_recalled(application) { now.was_recalled(application) }
@@ -144,7 +144,7 @@ spec fn keeps_lives(was: State, now: State) -> Bool {
   now.layout == was.layout
     and identical(now.roster, was.roster)
     and identical(now.crashed, was.crashed)
-    and keeps_submissions(was, now)
+    and keeps_submissions_and_recalls(was, now)
     and every id: NodeId, other: NodeId {
       was.known_life(id, other) <= now.known_life(id, other) <= was.life(other)
     }

@@ -9,7 +9,7 @@ pub proof fn noting_a_submission_is_safe(
 ) {
   require is_safe(was, packets)
   require identical(now, State { ..was, submitted: was.submitted + [subject] })
-  claim is_safe(now, packets) and keeps_acceptances(was, now)
+  claim is_safe(now, packets) and keeps_acceptances_and_withdrawals(was, now)
   claim now.has_clash(subject) == was.has_clash(subject)
   claim now.has_clear_way(subject) == was.has_clear_way(subject)
   claim now.is_absent_from(0, subject) == was.is_absent_from(0, subject)
@@ -27,7 +27,7 @@ pub proof fn noting_a_recall_is_safe(
 ) {
   require is_safe(was, packets)
   require identical(now, State { ..was, recalled: was.recalled + [subject] })
-  claim is_safe(now, packets) and keeps_acceptances(was, now)
+  claim is_safe(now, packets) and keeps_acceptances_and_withdrawals(was, now)
 
   prove every id: NodeId, other: NodeId { now.known_life(id, other) == was.known_life(id, other) }
 
