@@ -12,6 +12,7 @@
 // The parts, in the order to read them:
 //   state          The words in which the proofs describe a cluster, and a change to it.
 //   gaps, notes    The invariant's clauses on lost copies and on withdrawals, and what keeps them.
+//   common         The steps that the proofs about several kinds of change share.
 // That each kind of change keeps the invariant:
 //   sending        Packets are sent, lost or reordered.
 //   following      A node follows a step of a chain, or ignores a packet.
@@ -23,7 +24,7 @@
 //   consequences   What the invariant means for applicants.
 //   headway        A packet that arrives brings an application nearer to its verdict.
 //   answering      A packet that arrives brings a rebuild nearer to its end.
-part safety/state, safety/gaps, safety/notes
+part safety/state, safety/gaps, safety/notes, safety/common
 part safety/sending, safety/following, safety/crashing, safety/restoring, safety/requesting
 part safety/events, safety/consequences, safety/headway, safety/answering
 

@@ -35,19 +35,10 @@ pub proof fn crashing_is_safe(was: State, now: State, packets: [Packet], victim:
   claim is_safe(now, packets) and keeps_acceptances_and_withdrawals(was, now)
 
   prove is_fenced(now)
-  prove every packet in packets {
-    if is_live(now, packet) { is_live(was, packet) }
-  }
 
+  dead_packets_stay_dead(was, now, packets)
   prove every packet in packets { is_honest(now, packet) }
-  prove every application: Application, index: Index {
-    if has_passed(now, packets, application, index) { has_passed(was, packets, application, index) }
-  }
-
-  prove every application: Application, index: Index {
-    if needs_key(now, packets, application, index) { needs_key(was, packets, application, index) }
-  }
-
+  no_key_is_newly_needed(was, now, packets)
   prove every packet in packets {
     every application: Application { is_complete(now, packets, packet, application) }
   }

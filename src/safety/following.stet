@@ -20,19 +20,9 @@ proof fn ignoring_is_safe(was: State, now: State, packets: [Packet]) {
     now.is_accepted(application) == was.is_accepted(application)
   }
 
-  prove every packet in packets {
-    if is_live(now, packet) { is_live(was, packet) }
-  }
-
+  dead_packets_stay_dead(was, now, packets)
   prove every packet in packets { is_honest(now, packet) }
-  prove every application: Application, index: Index {
-    if has_passed(now, packets, application, index) { has_passed(was, packets, application, index) }
-  }
-
-  prove every application: Application, index: Index {
-    if needs_key(now, packets, application, index) { needs_key(was, packets, application, index) }
-  }
-
+  no_key_is_newly_needed(was, now, packets)
   prove every application: Application { is_placed(now, application) }
   prove every application: Application { is_remembered(now, packets, application) }
 }
@@ -62,7 +52,8 @@ spec fn brings(
     and brought == step
 }
 
-// This is the only way for an application to pass an index that it hadn't passed.
+// This is the only way for an application to pass an index that it hadn't passed. So it can't use
+// `no_key_is_newly_needed`, and takes that lemma's two steps itself, with the one exception.
 proof fn reserving_is_safe(
   was: State,
   now: State,
@@ -94,10 +85,7 @@ proof fn reserving_is_safe(
     now.is_accepted(application) == was.is_accepted(application)
   }
 
-  prove every packet in packets {
-    if is_live(now, packet) { is_live(was, packet) }
-  }
-
+  dead_packets_stay_dead(was, now, packets)
   prove every packet in packets { is_honest(now, packet) }
 
   prove every application: Application, index: Index {
@@ -174,10 +162,7 @@ proof fn clearing_or_rejecting_is_safe(
   }
 
   prove if step is :reject(_) { is_doomed_after(now, subject, here) }
-  prove every packet in packets {
-    if is_live(now, packet) { is_live(was, packet) }
-  }
-
+  dead_packets_stay_dead(was, now, packets)
   prove every packet in packets { is_honest(now, packet) }
 
   // The step vouches for nothing new, so neither does the stage that it leads to.
@@ -185,14 +170,7 @@ proof fn clearing_or_rejecting_is_safe(
     if vouches_for(packets[position], subject, index) { has_passed(was, packets, subject, index) }
   }
 
-  prove every application: Application, index: Index {
-    if has_passed(now, packets, application, index) { has_passed(was, packets, application, index) }
-  }
-
-  prove every application: Application, index: Index {
-    if needs_key(now, packets, application, index) { needs_key(was, packets, application, index) }
-  }
-
+  no_key_is_newly_needed(was, now, packets)
   prove every packet in packets {
     every application: Application { is_complete(now, packets, packet, application) }
   }
@@ -227,19 +205,9 @@ proof fn publishing_or_withdrawing_is_safe(
     now.is_accepted(application) == was.is_accepted(application)
   }
 
-  prove every packet in packets {
-    if is_live(now, packet) { is_live(was, packet) }
-  }
-
+  dead_packets_stay_dead(was, now, packets)
   prove every packet in packets { is_honest(now, packet) }
-  prove every application: Application, index: Index {
-    if has_passed(now, packets, application, index) { has_passed(was, packets, application, index) }
-  }
-
-  prove every application: Application, index: Index {
-    if needs_key(now, packets, application, index) { needs_key(was, packets, application, index) }
-  }
-
+  no_key_is_newly_needed(was, now, packets)
   prove every packet in packets {
     every application: Application { is_complete(now, packets, packet, application) }
   }

@@ -177,9 +177,7 @@ proof fn notes_stay(was: State, now: State, packets: [Packet]) {
     now.is_withdrawn(application) == was.is_withdrawn(application)
   }
 
-  prove every packet in packets {
-    if is_live(now, packet) { is_live(was, packet) }
-  }
+  dead_packets_stay_dead(was, now, packets)
 }
 
 proof fn a_new_note_lasts(
@@ -209,9 +207,7 @@ proof fn a_new_note_lasts(
       == (was.is_withdrawn(application) or (application == subject and here is :case))
   }
 
-  prove every packet in packets {
-    if is_live(now, packet) { is_live(was, packet) }
-  }
+  dead_packets_stay_dead(was, now, packets)
 
   prove every application: Application {
     if is_confirmed(now, packets, application) {
@@ -273,9 +269,7 @@ proof fn an_answer_keeps_notes(
         or (arrived.to.index is :case and stage_in(answer, application) == :withdrawn))
   }
 
-  prove every packet in packets {
-    if is_live(now, packet) { is_live(was, packet) }
-  }
+  dead_packets_stay_dead(was, now, packets)
 
   prove every application: Application {
     if is_confirmed(now, packets, application) {

@@ -1,4 +1,4 @@
-// What the proofs know of the nodes, and what every event has in common.
+// What the proofs know of the nodes, and the words for how an event changes them.
 part of safety
 
 pub spec data State {
