@@ -59,7 +59,7 @@ fn run(options: Options) {
   var simulator = Simulator(layout, faults, traces_packets: options.trace)
   with Observer = Printer { shows_ticks: not options.no_ticks } {
     match options.command {
-      :run(file) => script.play(script.parse(read_script(file?.path()), layout), edit simulator)
+      :run(file) => script.parse(read_script(file?.path()), layout).play(edit simulator)
       :random(workload) => workload.play(options.seed, edit simulator)
     }
 

@@ -5,13 +5,16 @@ import ./layout { Layout, NodeId }
 import ./simulator { Simulator }
 
 pub type Command =
-  | apply(Application)
-  | withdraw(Application)
+  | apply(receipt: Int)
+  | withdraw(receipt: Int)
   | crash(NodeId)
   | find(Index, key: Text)
   | wait(ticks: u64)
   | settle
   | show
+
+// The applications are in the order of their receipts, which count from 1.
+pub data Script { applications: List<Application> = [], commands: List<Command> = [] }
 
 pub table Problem | message: LogLine {
   has_control     | "there's a control character, other than a tab, LF or CR LF"
@@ -29,37 +32,42 @@ pub table Problem | message: LogLine {
 
 pub data InvalidLine { number: Int, problem: Problem }
 
-pub fn parse(text: Str, layout: Layout) -> List<Command> {
-  var commands = List<Command>()
-  var applied = List<Size>()  // Where each apply is among the commands.
+pub fn parse(text: Str, layout: Layout) -> Script {
+  var script = Script {}
   for position, line in text.lines() {
-    // A line comes without its LF or CR LF, so any CR that's left in it is a stray one.
-    if line.split('\t').any(piece => piece.has_controls()) {
+    if has_forbidden_control(line) {
       fail InvalidLine { number: position + 1, problem: :has_control }
     }
 
-    if line.is_blank() or unicode.trim(line).starts_with("#") { continue }
-    command = parse_command(unicode.words(line), layout, commands, applied) catch problem {
+    if is_blank_or_comment(line) { continue }
+    command = parse_command(unicode.words(line), layout, edit script.applications) catch problem {
       fail InvalidLine { number: position + 1, problem }
     }
 
-    if command is :apply(_) { applied.push(commands.size) }
-    commands.push(command)
+    script.commands.push(command)
   }
 
-  commands
+  script
 }
 
-fn parse_command(words: [Str], layout: Layout, earlier: [Command], applied: [Size]) -> Command {
+// A tab is allowed, but `has_controls` counts it, so this looks only between the tabs. A line comes
+// without its LF or CR LF, so any CR that's left in it is a stray one.
+fn has_forbidden_control(line: Str) -> Bool { line.split('\t').any(piece => piece.has_controls()) }
+
+// These two differ on purpose. `is_blank` also passes over zero-width characters, so a line that
+// looks empty is. `trim` doesn't, since on any other line they're a part of a word.
+fn is_blank_or_comment(line: Str) -> Bool { line.is_blank() or unicode.trim(line).starts_with("#") }
+
+// An `apply` also adds its application to the earlier ones.
+fn parse_command(words: [Str], layout: Layout, edit applications: List<Application>) -> Command {
   match words {
-    ["apply", case, household, appointment] =>
-      :apply(Application { receipt: applied.size + 1, case, household, appointment })
-    ["apply", ..] => fail Problem.bad_apply
-    ["withdraw", number] => {
-      position = applied[parse_receipt(number, latest: applied.size) - 1]
-      :apply(application) = earlier[position] else panic("there's an apply at that position")
-      :withdraw(application)
+    ["apply", case, household, appointment] => {
+      receipt = applications.size + 1
+      applications.push(Application { receipt, case, household, appointment })
+      :apply(receipt)
     }
+    ["apply", ..] => fail Problem.bad_apply
+    ["withdraw", number] => :withdraw(parse_receipt(number, latest: applications.size))
     ["withdraw", ..] => fail Problem.bad_withdraw
     ["crash", node] => :crash(parse_node(node, layout))
     ["crash", ..] => fail Problem.bad_crash
@@ -90,11 +98,11 @@ fn parse_node(word: Str, layout: Layout) -> NodeId {
   id
 }
 
-pub fn play(commands: [Command], edit simulator: Simulator) {
-  for command in commands {
+pub fn Script.play(self, edit simulator: Simulator) {
+  for command in @commands {
     match command {
-      :apply(application) => simulator.apply(application)
-      :withdraw(application) => simulator.withdraw(application)
+      :apply(receipt) => simulator.apply(@applications[receipt - 1])
+      :withdraw(receipt) => simulator.withdraw(@applications[receipt - 1])
       :crash(id) => simulator.crash(id)
       :find(index, key) => simulator.find(index, key)
       :wait(ticks) => simulator.wait(ticks)

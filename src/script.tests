@@ -5,12 +5,14 @@ const two_each = Layout { nodes_per_index: 2, unique: [] }
 test "every command is read, and applications are numbered in order" {
   text = "# A comment\napply C1 H1 A1\n\n  crash\tcase/1\r\nfind household H1\n"
     + "wait 7\napply C1 H1 A1\nsettle\nshow"
-  expect parse(text, two_each) == [
-    :apply(form(1, 1, 1, 1)),
+  script = parse(text, two_each)
+  expect script.applications == [form(1, 1, 1, 1), form(2, 1, 1, 1)]
+  expect script.commands == [
+    :apply(1),
     :crash(NodeId { index: :case, number: 1 }),
     :find(:household, "H1"),
     :wait(7),
-    :apply(form(2, 1, 1, 1)),
+    :apply(2),
     :settle,
     :show,
   ]
@@ -40,8 +42,9 @@ test problem_in {
 
 test "a withdrawal names an earlier apply, just as the output does" {
   earlier = "apply C1 H1 A1\nshow\napply C2 H2 A2\n"
-  expect parse("{earlier}withdraw #2\n withdraw\t#1", two_each)[3..]
-    == [:withdraw(form(2, 2, 2, 2)), :withdraw(form(1, 1, 1, 1))]
+  script = parse("{earlier}withdraw #2\n withdraw\t#1", two_each)
+  expect script.applications == [form(1, 1, 1, 1), form(2, 2, 2, 2)]
+  expect script.commands[3..] == [:withdraw(2), :withdraw(1)]
 
   for rest in ["", "1", "#", "##1", "# 1", "#01", "#+1", "#1.0", "#1 #2", "#99999999999999999999"] {
     expect problem_in("{earlier}withdraw {rest}") == :bad_withdraw
@@ -53,10 +56,10 @@ test "a withdrawal names an earlier apply, just as the output does" {
 }
 
 test "a key is any word, and only a # that begins a line makes a comment" {
-  expect parse("  # apply C1 H1 A1\n \t\napply c#1 #h É\nfind case c#1", two_each) == [
-    :apply(Application { receipt: 1, case: "c#1", household: "#h", appointment: "É" }),
-    :find(:case, "c#1"),
-  ]
+  expect parse("  # apply C1 H1 A1\n \t\napply c#1 #h É\nfind case c#1", two_each) == Script {
+    applications: [Application { receipt: 1, case: "c#1", household: "#h", appointment: "É" }],
+    commands: [:apply(1), :find(:case, "c#1")],
+  }
 
   expect problem_in("show # everything") == :extra_words
 }
@@ -68,12 +71,12 @@ fn is_control(code: Int) -> Bool { code is 0..=0x1F | 0x7F..=0x9F and code is no
 type Outcome = commands(Int) | control_at(line: Int) | mistake_at(line: Int)
 
 fn outcome_of(text: Str) -> Outcome {
-  commands = parse(text, two_each) catch e {
+  script = parse(text, two_each) catch e {
     is_about_control = "{e.problem.message}".contains("control character")
     return if is_about_control { :control_at(e.number) } else { :mistake_at(e.number) }
   }
 
-  :commands(commands.size)
+  :commands(script.commands.size)
 }
 
 test "just the control characters are refused as such, wherever they are" {
@@ -121,9 +124,9 @@ test "a script is refused at its first bad line, or else has all its commands" (
   expect outcome_of(text) == (refusal else :commands(commands))
 }
 
-// The commands, or else the line that's refused and why.
-fn reading_of(text: Str) -> (List<Command>, InvalidLine?) {
-  (parse(text, two_each) catch e { return ([], e) }, none)
+// The script, or else the line that's refused and why.
+fn reading_of(text: Str) -> (Script?, InvalidLine?) {
+  (parse(text, two_each) catch e { return (none, e) }, none)
 }
 
 // Each is a line's words. The later ones are a blank line, comments and mistakes.
@@ -171,6 +174,6 @@ test "just the spaces end a key, and any other character is a part of it" {
     c = Char.of(u32(code)) else continue
     if is_control(code) { continue }
     key = if " {other_spaces}".contains("{c}") { "A1" } else { "{c}A1{c}" }
-    expect parse("find appointment {c}A1{c}", two_each) == [:find(:appointment, key)]
+    expect parse("find appointment {c}A1{c}", two_each).commands == [:find(:appointment, key)]
   }
 }
