@@ -13,7 +13,7 @@ pub type Violation =
   | wrong_contents(NodeId)
 
 pub fn audit(cluster: Cluster, reports: [Report]) -> Tally {
-  var accepted = Set.of(reports.filter_map(accepted_application))
+  accepted = Set.of(reports.filter_map(accepted_application))
   check_keys(cluster.layout, reports)
   check_rejections(cluster.layout, accepted, reports)
   tally = Tally {
@@ -22,16 +22,21 @@ pub fn audit(cluster: Cluster, reports: [Report]) -> Tally {
     withdrawn: reports.count(report => report is :withdrawn(_)),
   }
 
-  for report in reports {
-    if report is :withdrawn(application) { accepted.swap_remove(application) }
-  }
-
-  check_partitions(cluster, accepted)
+  check_partitions(cluster, remaining_records(accepted, reports))
   tally
 }
 
 fn accepted_application(report: Report) -> Application? {
   if report is :decided(:accepted(application)) { application } else { none }
+}
+
+fn remaining_records(take accepted: Set<Application>, reports: [Report]) -> Set<Application> {
+  var records = accepted
+  for report in reports {
+    if report is :withdrawn(leaver) { records.swap_remove(leaver) }
+  }
+
+  records
 }
 
 // A key's next holder can be announced only after the last one's withdrawal.

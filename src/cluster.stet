@@ -9,13 +9,24 @@ import ./node { Node }
 import ./roster { Roster }
 import ./safety
 
+// Which nodes need attention, so that a run spends no time on the others. It's updated whenever a
+// node changes.
+type StatusBoard {
+  busy: Set<NodeId> = Set(),                       // The nodes that have work to do.
+  down: [Set<NodeId>; 3] = [Set(), Set(), Set()],  // Each index's nodes that aren't serving.
+}
+
+fn StatusBoard.update(edit self, node: Node) {
+  if node.is_busy() { @busy.add(node.id) } else { @busy.swap_remove(node.id) }
+  edit down_here = @down[Int(node.id.index)]
+  if node.is_serving() { down_here.swap_remove(node.id) } else { down_here.add(node.id) }
+}
+
 pub type Cluster {
   pub readonly layout: Layout,
   pub readonly nodes: Map<NodeId, Node>,
   pub readonly packets: List<Packet> = [],
-  // The nodes that have work to do, so that a run spends no time on the idle ones.
-  busy: Set<NodeId> = Set(),
-  down: [Set<NodeId>; 3] = [Set(), Set(), Set()],  // Each index's nodes that aren't serving.
+  board: StatusBoard = StatusBoard {},
   roster: Roster = Roster(),  // Whoever replaces crashed nodes keeps this, and never loses it.
   crashed: ProofOnly<List<Node>> = proof_only([]),
   submitted: ProofOnly<List<Application>> = proof_only([]),
@@ -23,11 +34,12 @@ pub type Cluster {
 }
   claim @state().has_every_node() and safety.is_safe(@state(), @packets)
   claim every id: NodeId {
-    @busy.has(id) == (@nodes.get(id) is some(node) and node.is_busy())
+    @board.busy.has(id) == (@nodes.get(id) is some(node) and node.is_busy())
   }
 
   claim every index: Index, id: NodeId {
-    @down[Int(index)].has(id) == (id.index == index and @layout.has(id) and not @is_serving(id))
+    @board.down[Int(index)].has(id)
+      == (id.index == index and @layout.has(id) and not @is_serving(id))
   }
 
   // What has been accepted or withdrawn stays so. A withdrawn application still counts as accepted.
@@ -150,7 +162,7 @@ pub fn Cluster.submit(edit self, application: Application) -> Report? {
   proof safety.noting_a_submission_is_safe((old self).state(), was, @packets, application)
   id = @layout.home(:case, application)
   reaction = @nodes[id].submit(application)
-  track(edit @busy, edit @down, @nodes[id])
+  @board.update(@nodes[id])
   proof safety.submitting_is_safe(was, @state(), @packets, application, reaction)
   proof safety.submitting_makes_headway(was, @state(), @packets, application, reaction)
   if reaction.packet is some(packet) { @packets.push(packet) }
@@ -169,7 +181,7 @@ pub fn Cluster.withdraw(edit self, application: Application) -> Report? {
   proof safety.noting_a_recall_is_safe((old self).state(), was, @packets, application)
   id = @layout.home(:case, application)
   reaction = @nodes[id].request_withdrawal(application)
-  track(edit @busy, edit @down, @nodes[id])
+  @board.update(@nodes[id])
   proof safety.withdrawing_is_safe(was, @state(), @packets, application, reaction)
   if reaction.packet is some(packet) { @packets.push(packet) }
   reaction.report
@@ -201,7 +213,7 @@ pub fn Cluster.deliver(edit self, position: Size) -> Report? {
   arriving = @packets[position]
   spec was = @state()
   reaction = @nodes[arriving.to].receive(arriving)
-  track(edit @busy, edit @down, @nodes[arriving.to])
+  @board.update(@nodes[arriving.to])
   proof safety.delivering_is_safe(was, @state(), @packets, position, reaction)
   proof safety.delivering_helps_rebuilds(was, @state(), @packets, position, reaction)
   prove every application: Application, hops: Size {
@@ -253,15 +265,9 @@ pub fn Cluster.crash(edit self, id: NodeId) {
   @crashed = proof_only(@crashed + [@nodes[id]])
   @roster.record(id, @roster.life(id) + 1)
   @nodes[id] = Node.replacement(id, @layout, @roster)
-  track(edit @busy, edit @down, @nodes[id])
+  @board.update(@nodes[id])
   proof safety.replacing_a_node_is_a_crash(was, @state(), id)
   proof safety.crashing_is_safe(was, @state(), @packets, id)
-}
-
-fn track(edit busy: Set<NodeId>, edit down: [Set<NodeId>; 3], node: Node) {
-  if node.is_busy() { busy.add(node.id) } else { busy.swap_remove(node.id) }
-  edit down_here = down[Int(node.id.index)]
-  if node.is_serving() { down_here.swap_remove(node.id) } else { down_here.add(node.id) }
 }
 
 // The nodes whose timers are worth firing, in the layout's order.
@@ -269,7 +275,7 @@ pub fn Cluster.busy_nodes(self) -> List<NodeId> {
   // No node that has a reminder to send is left out.
   claim every id, node in @nodes { result.has(id) or node.reminders().is_empty() }
 
-  @busy.keys().sorted_by(id => (Int(id.index), id.number))
+  @board.busy.keys().sorted_by(id => (Int(id.index), id.number))
 }
 
 // Whether some index would still be whole if this node crashed. A made-up day asks this at every
@@ -283,7 +289,7 @@ pub fn Cluster.can_spare(self, id: NodeId) -> Bool {
 fn Cluster.all_serve(self, index: Index) -> Bool {
   claim result == @is_whole(index)
 
-  @down[Int(index)].is_empty()
+  @board.down[Int(index)].is_empty()
 }
 
 pub type Lookup =
@@ -431,6 +437,6 @@ pub fn Cluster.is_quiet(self) -> Bool {
   }
 
   // If any node is busy, this one shows that the cluster isn't quiet.
-  prove if not @busy.is_empty() { @nodes[@busy.key_at(0)].is_busy() }
-  @packets.is_empty() and @busy.is_empty()
+  prove if not @board.busy.is_empty() { @nodes[@board.busy.key_at(0)].is_busy() }
+  @packets.is_empty() and @board.busy.is_empty()
 }
