@@ -124,9 +124,6 @@ pub fn Office.admit_those_ready(edit self, edit cluster: Cluster, now: i128) {
   while @lobby.take_ready() is some(application) {
     // Without this, the proof needs a long search.
     invariant every other: Application { @has_applied(other) == (old self).has_applied(other) }
-    invariant every other: Application {
-      if (old self).has_sent(other) { @has_sent(other) }
-    }
 
     @admit(application, edit cluster, now)
   }

@@ -36,8 +36,8 @@ pub proof fn crashing_is_safe(was: State, now: State, packets: [Packet], victim:
 
   prove is_fenced(now)
 
-  dead_packets_stay_dead(was, now, packets)
   prove every packet in packets { is_honest(now, packet) }
+
   no_key_is_newly_needed(was, now, packets)
   prove every packet in packets {
     every application: Application { is_complete(now, packets, packet, application) }

@@ -20,7 +20,6 @@ proof fn ignoring_is_safe(was: State, now: State, packets: [Packet]) {
     now.is_accepted(application) == was.is_accepted(application)
   }
 
-  dead_packets_stay_dead(was, now, packets)
   prove every packet in packets { is_honest(now, packet) }
   no_key_is_newly_needed(was, now, packets)
   prove every application: Application { is_placed(now, application) }

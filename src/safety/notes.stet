@@ -172,7 +172,6 @@ proof fn notes_stay(was: State, now: State, packets: [Packet]) {
 
   claim has_lasting_notes(now, packets)
 
-  unfold has_lasting_notes(was, packets)
   prove every application: Application {
     now.is_withdrawn(application) == was.is_withdrawn(application)
   }
