@@ -18,24 +18,25 @@
 
 ### Scripts
 - A key is any word, and is compared exactly. Only a `#` that begins a line makes a comment.
+- A tab and each of these count as an ordinary space: U+00A0, U+1680, U+2000 to U+200A, U+2028, U+2029, U+202F, U+205F and U+3000. They may indent a comment, and never end a line.
 - A line with nothing but spaces and zero-width characters (U+200B to U+200D, U+2060 and U+FEFF) is blank.
 - Applications are numbered from 1 as they're handed in, and two with the same keys are different applications. `withdraw` takes that number just as the output writes it, so `3`, `#03` and `#+3` are bad lines.
+- A script is refused if it has a control character (U+0000 to U+001F, or U+007F to U+009F), even in a comment or a blank line. The exceptions are a tab, an LF, and a CR just before an LF.
 - A bad script prints nothing on standard output. Only its first bad line is named, counting by LF, and a control character comes before any other mistake in that line. A script that isn't UTF-8 is refused as that, with no line.
 
 ### Verdicts and withdrawals
 - If applications race for a key, any of them may win, and not always the first.
 - A rejection names one clash, even if there are several. After a crash, it may be printed before the acceptance that it names, and so may a lookup.
-- A request to withdraw an application that has no verdict stays at the office until it has one. Only the first request for an application counts, even if that one is ignored.
+- A request to withdraw an application that has no verdict stays at the office until it has one. It then prints `withdrew` when it's done, or `ignored` if the application was rejected. Only the first request for an application counts, even if that one is ignored, and a later one prints `ignored` at once.
 - An application that's handed in after a `withdraw` line, and shares a unique key with the one being withdrawn, waits at the office until that request is done or ignored. No node lists it meanwhile.
-- An application that went to the nodes before a holder's `withdrew` line never gets that holder's unique key after it. It's rejected, perhaps after that line.
-- A move, which is a `withdraw` and then an `apply`, gives up the old appointment even if the new one is refused.
+- An application that went to the nodes before a holder's `withdrew` line never gets that holder's unique key after it. It's rejected. If that comes after the line, even in the same tick, the rejection says that the key "belonged to #1, which has been withdrawn", and applying again may succeed.
 
 ### Lookups
-- A node that's serving says "not known yet" if it has a cleared copy under the key. While the key's node is rebuilding, the first other index that can be sure answers for it, in the order case, household, appointment. That index has to be whole, even for a unique key whose holder is on one of its serving nodes, and have no cleared copy with the key. If there's none, the lookup says "not known yet", with no `via`.
+- A node that's serving says "not known yet" if it has a cleared copy under the key. While the key's node is rebuilding, the first other index that can be sure answers at once, in the order case, household, appointment, and the line names it after `via`. That index has to be whole, even for a unique key whose holder is on one of its serving nodes, and have no cleared copy with the key. If there's none, the lookup says "not known yet", with no `via`.
 - A lookup leaves out a copy that's `leaving` in the index that answers. Until the `withdrew` line, another index may still show it, and a crash can make it visible again.
 
 ### Crashes and the network
-- A run stops when a node learns that it can't be rebuilt, which is some ticks after the last crash. The script goes on until then.
+- A run stops when a node learns that it can't be rebuilt, which is some ticks after the last crash. The script goes on until then. A stop needn't mean that a record was lost, only that the nodes can't rule it out.
 - A `crashed` or `rebuilt` line counts only the node's filed copies as records, and gives any others as "in progress". Those include an accepted application's copy that isn't published yet, and one that's `leaving`.
 - `show`, `crashed` and `rebuilt` leave out the notes of withdrawn applications. A traced answer gives the size of its packet, so its "records" include both notes and copies in progress.
 - `--no-ticks` drops the indent of a traced packet's line too.

@@ -35,3 +35,15 @@ test "the example prints its acceptances, clashes and rebuilds" with scenarios {
     expect run_command("run morning.txt --seed 2").stdout != morning_output
   })
 }
+
+test "the script in README.md prints what it shows" with scenarios {
+  script = ["apply C1 H1 A1", "settle", "apply C2 H2 A1", "settle", "crash case/2", "find case C1"]
+  expect_printed("run", script, [
+    "   14  accepted #1 (C1 H1 A1)",
+    "   28  rejected #2 (C2 H2 A1): appointment reference A1 belongs to #1",
+    "   28  crashed  case/2, losing 1 record",
+    "   28  lookup   case C1 via household: #1 (C1 H1 A1)",
+    "   42  rebuilt  case/2 with 1 record",
+    "1 accepted and 1 rejected.",
+  ])
+}
