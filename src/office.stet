@@ -27,7 +27,7 @@ import ./ledger { Ledger }
 import ./lobby { Lobby }
 
 pub type Office {
-  pub readonly reports: List<Report> = [],  // The list of all that it has announced, in order.
+  pub readonly reports: List<Report> = [],  // Those that it has announced, in order.
   lobby: Lobby,
   ledger: Ledger = Ledger(),
   undecided: Set<Application> = Set(),
@@ -91,8 +91,10 @@ pub fn Office.withdraw(edit self, application: Application, edit cluster: Cluste
 
 pub fn Office.has_decided(self, receipt: Int) -> Bool { @verdict_positions.has(receipt) }
 
+pub fn Office.has_anyone_waiting(self) -> Bool { not @lobby.held.is_empty() }
+
 pub fn Office.is_idle(self) -> Bool {
-  @lobby.held.is_empty() and @undecided.is_empty() and @unconfirmed.is_empty()
+  not @has_anyone_waiting() and @undecided.is_empty() and @unconfirmed.is_empty()
 }
 
 // Sends again whatever hasn't been answered, since a node may have lost or ignored it.

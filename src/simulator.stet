@@ -131,7 +131,8 @@ fn Simulator.tick(edit self) {
     @office.repeat_requests(edit @cluster, @now)
   }
 
-  @office.admit_those_ready(edit @cluster, @now)
+  // Most ticks of a lossy run do nothing else, so it pays to save this call.
+  if @office.has_anyone_waiting() { @office.admit_those_ready(edit @cluster, @now) }
 }
 
 fn Simulator.move_packets(edit self) {
